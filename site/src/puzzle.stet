@@ -1,0 +1,67 @@
+// A box is built backward. It starts open, with solid bars, and is closed one move at a time. Each
+// move cuts away just the wood that the teeth pass through, so undoing the moves always opens it.
+import ./bars { Crossing, Move, Pose, shifted }
+import ./lock { Latch, Lock, Tooth }
+
+// `closing[i]` leads from `poses[i]` to `poses[i + 1]`. The player gets the last pose.
+pub type Puzzle { pub readonly lock: Lock, poses: List<Pose>, pub readonly closing: List<Move> }
+  claim @poses.size == @closing.size + 1
+  claim every pose in @poses { @lock.fits(pose) }
+  claim every i, move in @closing { shifted(@poses[i], move) == @poses[i + 1] }
+  claim @lock.is_free(@poses[0])
+
+fn cut(tooth: Tooth, pose: Pose) -> Tooth {
+  claim result.has_room(pose)
+  claim every other: Pose {
+    if tooth.has_room(other) { result.has_room(other) }
+  }
+
+  var notches = tooth.notches
+  notches[pose[tooth.crossing.lettered]][pose[tooth.crossing.numbered]] = true
+  Tooth { ..tooth, notches }
+}
+
+// A box that's still open, with a tooth at each of these crossings. It's none if the pose would
+// leave a latch hooked.
+pub fn Puzzle.open(crossings: [Crossing], latches: [Latch], pose: Pose) -> Puzzle? {
+  teeth = crossings.map(crossing => cut(Tooth { crossing, notches: [[false; 3]; 3] }, pose))
+  lock = Lock { teeth, latches }
+  if not lock.is_free(pose) { return none }
+  Puzzle { lock, poses: [pose], closing: [] }
+}
+
+pub fn Puzzle.start(self) -> Pose {
+  claim @lock.fits(result)
+
+  @poses[@closing.size]
+}
+
+// The box after one more closing move, or none if that bar has no further stop.
+pub fn Puzzle.closed_by(self, move: Move) -> Puzzle? {
+  next = try shifted(@start(), move)
+  Puzzle {
+    lock: Lock { ..@lock, teeth: @lock.teeth.map(tooth => cut(tooth, next)) },
+    poses: @poses + [next],
+    closing: @closing + [move],
+  }
+}
+
+// Every one of the moves slides, and the drawer is free after the last.
+pub spec fn opens(lock: Lock, pose: Pose, moves: [Move]) -> Bool {
+  move = moves.first() else return lock.holder(pose) is none
+  lock.push(pose, move) is :slides(next) and opens(lock, next, moves[1..])
+}
+
+// The maker's own way in.
+pub fn Puzzle.opening(self) -> List<Move> {
+  claim opens(@lock, @start(), result)
+
+  var moves = List<Move>()
+  for i, move in @closing {
+    invariant opens(@lock, @poses[i], moves)
+
+    moves.insert(0, move.reversed())
+  }
+
+  moves
+}
