@@ -9,6 +9,10 @@ pub fn Tooth.has_room(self, pose: Pose) -> Bool {
   @notches[pose[@crossing.lettered]][pose[@crossing.numbered]]
 }
 
+fn Tooth.is_stopped_at(self, square: Square) -> Bool {
+  @crossing == square.crossing and not @notches[square.column][square.row]
+}
+
 // A pin under a lettered bar, which hooks the drawer until the bar is pushed fully one way.
 pub data Latch { bar: Lettered, release: Way }
 
@@ -74,4 +78,13 @@ pub proof fn every_move_can_be_reversed(lock: Lock, pose: Pose, move: Move) {
   claim if lock.fits(pose) and lock.push(pose, move) is :slides(next) {
     lock.push(next, move.reversed()) == :slides(pose)
   }
+}
+
+// What a square of a numbered bar is, where a tooth could reach it.
+pub type Mark = notch | wood
+
+// It's none at a crossing that has no tooth.
+pub fn Lock.mark_at(self, square: Square) -> Mark? {
+  if not @teeth.any(tooth => tooth.crossing == square.crossing) { return none }
+  if @teeth.any(tooth => tooth.is_stopped_at(square)) { :wood } else { :notch }
 }

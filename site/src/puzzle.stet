@@ -40,9 +40,9 @@ pub fn Puzzle.start(self) -> Pose {
 pub fn Puzzle.closed_by(self, move: Move) -> Puzzle? {
   next = try shifted(@start(), move)
   Puzzle {
-    lock: Lock { ..@lock, teeth: @lock.teeth.map(tooth => cut(tooth, next)) },
-    poses: @poses + [next],
-    closing: @closing + [move],
+    lock: Lock { ..copy @lock, teeth: @lock.teeth.map(tooth => cut(tooth, next)) },
+    poses: copy @poses + [next],
+    closing: copy @closing + [move],
   }
 }
 

@@ -1,0 +1,153 @@
+// One person's try at one box: where the bars are now, and everything that has happened to them.
+import ./bars { Bar, Crossing, Move, Pose, Square }
+import ./lock { Lock, Mark, blocks }
+import ./puzzle { Puzzle }
+
+// What the player does.
+pub type Deed = push(Move) | pull
+
+// How the box answers.
+pub type Outcome =
+  | slid(move: Move)
+  | knocked(move: Move, blocker: Bar, square: Square)
+  | at_end(move: Move)
+  | held(holder: Bar)
+  | opened
+
+pub fn Outcome.deed(self) -> Deed {
+  match self {
+    :slid(move) | :knocked(move, _, _) | :at_end(move) => :push(move)
+    :held(_) | :opened => :pull
+  }
+}
+
+pub fn Outcome.trembler(self) -> Bar? {
+  match self {
+    :knocked(_, bar, _) | :held(bar) => bar
+    else => none
+  }
+}
+
+// An outcome, and where it left the bars.
+pub data Entry { outcome: Outcome, pose: Pose }
+
+pub type Attempt {
+  pub readonly lock: Lock,
+  pub readonly start: Pose,
+  pub readonly pose: Pose,
+  pub readonly is_open: Bool = false,
+  pub readonly history: List<Entry> = [],
+}
+  // No bar is inside another, now or anywhere in the history.
+  claim @lock.fits(@start) and @lock.fits(@pose)
+  claim every entry in @history { @lock.fits(entry.pose) }
+  claim if @is_open { @lock.is_free(@pose) }
+  claim every entry in @history {
+    if entry.outcome is :knocked(_, _, square) { @lock.mark_at(square) == :wood }
+  }
+
+pub fn Attempt.new(puzzle: Puzzle) -> Attempt {
+  Attempt { lock: puzzle.lock, start: puzzle.start(), pose: puzzle.start() }
+}
+
+// The bar stands in the way of the deed, with a tooth, its wood or its latch.
+spec fn is_true_blocker(lock: Lock, pose: Pose, deed: Deed, bar: Bar) -> Bool {
+  match deed {
+    :push(move) => any square: Square { blocks(lock, pose, move, bar, square) }
+    :pull => any latch in lock.latches { latch.bar == bar and not latch.is_released(pose) }
+  }
+}
+
+// Returns none once the drawer is open, since the attempt is over.
+pub fn Attempt.act(edit self, deed: Deed) -> Outcome? {
+  claim (result is none) == old @is_open
+  claim if result is some(outcome) and outcome.trembler() is some(bar) {
+    is_true_blocker(@lock, old @pose, deed, bar)
+  }
+
+  claim if result is some(:slid(move)) {
+    deed == :push(move) and @lock.push(old @pose, move) == :slides(@pose)
+  } else {
+    @pose == old @pose
+  }
+
+  if @is_open { return none }
+  entry = @answer(deed)
+  @pose = entry.pose
+  @is_open = entry.outcome == :opened
+
+  // Leaning on a bar that's stuck counts as one knock, however long it lasts.
+  if @history.last() != entry { @history.push(entry) }
+  entry.outcome
+}
+
+fn Attempt.answer(self, deed: Deed) -> Entry {
+  :push(move) = deed else {
+    bar = @lock.holder(@pose) else return Entry { outcome: :opened, pose: @pose }
+    return Entry { outcome: :held(bar), pose: @pose }
+  }
+
+  match @lock.push(@pose, move) {
+    :slides(next) => Entry { outcome: :slid(move), pose: next }
+    :knocks(bar, square) => Entry { outcome: :knocked(move, bar, square), pose: @pose }
+    :at_end => Entry { outcome: :at_end(move), pose: @pose }
+  }
+}
+
+pub fn Attempt.after(puzzle: Puzzle, deeds: [Deed]) -> Attempt {
+  var attempt = Attempt(puzzle)
+  for deed in deeds { _ = attempt.act(deed) }
+  attempt
+}
+
+pub fn Attempt.steps(self) -> Int { @history.count(entry => entry.outcome is :slid(_)) }
+
+pub fn Attempt.knocks(self) -> Int {
+  @history.count(entry => entry.outcome.trembler() is not none)
+}
+
+// The move that takes back the latest step that hasn't been taken back already.
+pub fn Attempt.step_back(self) -> Move? {
+  var way_back = List<Move>()
+  for entry in @history {
+    :slid(move) = entry.outcome else continue
+    if way_back.last() == move { _ = way_back.pop() } else { way_back.push(move.reversed()) }
+  }
+
+  way_back.pop()
+}
+
+spec fn is_true_of(lock: Lock, marks: Map<Square, Mark>) -> Bool {
+  every square, mark in marks { lock.mark_at(square) == mark }
+}
+
+// What the attempt has shown for certain. A knock shows a square of wood, and that its crossing has
+// a tooth. Wherever that tooth has stood, before or since, has to be a notch.
+pub fn Attempt.felt(self) -> Map<Square, Mark> {
+  claim is_true_of(@lock, result)
+
+  var felt = Map<Square, Mark>(), toothed = Set<Crossing>()
+  for entry in @history {
+    invariant is_true_of(@lock, felt)
+    invariant every crossing in toothed {
+      any tooth in @lock.teeth { tooth.crossing == crossing }
+    }
+
+    :knocked(_, _, square) = entry.outcome else continue
+    felt[square] = :wood
+    toothed.add(square.crossing)
+  }
+
+  for crossing in toothed {
+    invariant is_true_of(@lock, felt)
+
+    felt[crossing.square_at(@start)] = :notch
+    for entry in @history {
+      invariant is_true_of(@lock, felt)
+
+      felt[crossing.square_at(entry.pose)] = :notch
+    }
+  }
+
+  felt
+}
