@@ -1,0 +1,24 @@
+/* The box is as tall as the window allows, with everything else beside it. */
+main {
+  display: grid;
+  grid-template:
+    "stage header" auto
+    "stage desk" 1fr
+    / minmax(0, max(24rem, calc((100dvh - 3rem) * 0.89))) minmax(26rem, max(38rem, 72dvh));
+  gap: 0.75rem 2.25rem;
+  justify-content: center;
+  padding: 1.25rem 1.5rem;
+  outline: none;
+}
+
+header { grid-area: header; display: flex; gap: 0.5rem; align-items: start; justify-content: space-between }
+h1 { margin: 0; font-size: clamp(1.25rem, 2.1vw, 2.1rem); font-weight: 500; line-height: 1.15 }
+hgroup p { margin: 0.2rem 0 0; color: var(--brass); font-style: italic }
+
+.stage { grid-area: stage; position: sticky; top: 1.25rem; align-self: start }
+.desk { grid-area: desk; display: flex; flex-direction: column; gap: 0.75rem; min-width: 0 }
+
+@media (max-width: 56rem) {
+  main { grid-template: "header" "stage" "desk" / minmax(0, 38rem); padding: 0.75rem 0.75rem 2rem }
+  .stage { position: static }
+}

@@ -1,0 +1,13 @@
+.box {
+  display: block;
+  width: 100%;
+  overflow: visible;
+  user-select: none;
+  -webkit-user-select: none;
+  -webkit-tap-highlight-color: transparent;
+}
+
+.shiver, .knock { pointer-events: none }
+.shiver { fill: #ff7a4d55; stroke: #ffb08f; stroke-width: 2; opacity: 0.55; transition: opacity 500ms }
+.shiver.strong { opacity: 1; transition: none }
+.knock { fill: none; stroke: #fff3df; stroke-width: 3; filter: drop-shadow(0 0 5px #ff5a24) }

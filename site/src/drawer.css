@@ -1,0 +1,17 @@
+.front { cursor: pointer; outline: none }
+.stringing { fill: none; stroke: #e0c59080 }
+.handle, .handle-shadow { fill: none; stroke: #e2b75f; stroke-width: 6; stroke-linecap: round }
+.handle-shadow { stroke: #0008 }
+.front:hover .handle { stroke: #ffe9ac }
+.front:focus-visible .stringing { stroke: #fff; stroke-width: 3 }
+
+.drawer.open { translate: 0 20px }
+
+@media (prefers-reduced-motion: no-preference) {
+  .drawer { transition: translate 900ms ease-in-out }
+  .rattling { animation: rattle 160ms 2 }
+}
+
+@keyframes rattle {
+  40% { translate: 0 3px }
+}

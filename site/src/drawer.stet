@@ -1,0 +1,47 @@
+// The front of the case, and the drawer in it.
+import ./bench
+import ./layout { case_reach, grid_reach }
+import ./scene { Scene }
+
+pub view Drawer(scene: Scene) {
+  <g transform="translate(0 {case_reach})">
+    <rect
+      x={-case_reach}
+      y="-20"
+      width={2 * case_reach}
+      height="100"
+      rx="12"
+      fill="url(#rosewood)"
+    />
+    <rect x={-case_reach} y="-20" width={2 * case_reach} height="100" rx="12" opacity="0.35"/>
+    <rect x={-grid_reach - 3} y="9" width={2 * grid_reach + 6} height="62" rx="4" fill="#0c0503"/>
+    <g
+      class="drawer"
+      class.open={scene.is_open()}
+      class.rattling={scene.is_jolting and scene.latest is some(:held(_))}
+    >
+      <Front/>
+    </g>
+  </g>
+}
+
+view Front() {
+  <g
+    class="front"
+    role="button"
+    aria-label="Pull the drawer"
+    tabindex="0"
+    on.click={bench.act(:pull)}
+    on.keydown.enter={bench.act(:pull)}
+    on.keydown.space.prevent={bench.act(:pull)}
+  >
+    <rect x={-grid_reach} y="12" width={2 * grid_reach} height="56" rx="3" fill="url(#walnut)"/>
+    <rect class="stringing" x={-grid_reach + 8} y="19" width={2 * grid_reach - 16} height="42"/>
+    <path d="M-62 34L-34 23H34L62 34L34 45H-34Z" fill="url(#brass)" stroke="#4a3010"/>
+    <path class="handle-shadow" d="M-28 37C-30 68 30 68 28 37"/>
+    <path class="handle" d="M-28 34C-30 64 30 64 28 34"/>
+    for x in [-28, 28] {
+      <circle cx={x} cy="34" r="5.5" fill="url(#brass)" stroke="#4a3010"/>
+    }
+  </g>
+}

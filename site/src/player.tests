@@ -1,0 +1,30 @@
+// Steps and readings that the page tests share.
+import test_tabs { BrowserTab, css }
+import ./bars { Move }
+import ./maker { Design }
+import ./puzzle { Puzzle }
+import ./words
+
+pub fn first_puzzle() -> Puzzle { maker.build(Design { grade: :apprentice, number: 1 }) }
+
+pub fn push(tab: BrowserTab, move: Move) {
+  tab.click("Push bar {bars.name(move.bar)} {words.direction(move)}")
+}
+
+pub fn report(tab: BrowserTab) -> Text { tab.texts(css(".report")).join("") }
+
+// The stop that each bar is drawn at, from A to F and then from 1 to 6.
+pub fn drawn_stops(tab: BrowserTab) -> Text {
+  var stops = ""
+  for bar in 0..bars.bar_count {
+    target = css(".box [data-bar='{bars.name(bar)}']:has(> .bar)")
+    style = tab.attribute(target, "style") else panic("a bar has no place")
+    for stop, distance in [-16, 0, 16] {
+      // The browser leaves out a y of 0.
+      place = if bar < 6 or distance == 0 { "{distance}px" } else { "0px {distance}px" }
+      if style == "translate: {place};" { stops.add("{stop}") }
+    }
+  }
+
+  stops
+}
