@@ -8,6 +8,8 @@ main {
   gap: 0.75rem 2.25rem;
   justify-content: center;
   padding: 1.25rem 1.5rem;
+  color: inherit;
+  background: none;
   outline: none;
 }
 

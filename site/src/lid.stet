@@ -6,13 +6,13 @@ import ./layout { grid_reach, lid_reach }
 import ./shapes { Panel }
 
 // Each figure is a quarter of a tile, and is repeated at every quarter turn.
-table Motif | ground: Literal | dark: Str                         | light: Str {
-  star      | "#b57a45"       | "M0 0L-9-9L0-35ZM37-37H22L37-22Z" | "M0 0L9-9L0-35Z"
-  pinwheel  | "#9c4f2e"       | "M0 0V-37L18.5-18.5Z"             | "M0-37H37L18.5-18.5Z"
-  diamonds  | "#c99a5e"       | "M0-37L37 0H28L0-28ZM0 0V-9L9 0Z" | "M0-22L22 0H14L0-14Z"
-  fret      | "#8a5632"       | "M-3 3V-29H29V-23H3V3Z"           | "M9-17H29V-9H9Z"
-  hemp      | "#a86438"       | "M0 0L37-37L9-22Z"                | "M0 0L37-37L22-9Z"
-  checks    | "#7b6a3a"       | "M0-37L12-25L0-13L-12-25Z"        | "M0 0V-9L9 0ZM37-37H19V-19H37Z"
+table Motif | ground: Literal | dark: Str                           | light: Str {
+  star      | "#b57a45"       | "M0 0L-9-9L0-35ZM37-37H22L37-22Z"   | "M0 0L9-9L0-35Z"
+  pinwheel  | "#9c4f2e"       | "M0 0V-37L18.5-18.5Z"               | "M0-37H37L18.5-18.5Z"
+  diamonds  | "#c99a5e"       | "M0-37L37 0H28L0-28ZM0 0V-9L9 0Z"   | "M0-22L22 0H14L0-14Z"
+  frames    | "#8a5632"       | "M-31-31H31L24-24H-24ZM0 0L-6-6H6Z" | "M-19-19H19L12-12H-12Z"
+  hemp      | "#a86438"       | "M0 0L37-37L9-22Z"                  | "M0 0L37-37L22-9Z"
+  checks    | "#7b6a3a"       | "M0-37L12-25L0-13L-12-25Z"          | "M0 0V-9L9 0ZM37-37H19V-19H37Z"
 }
 
 // Tiles at the same distance from the middle match, so the lid is symmetrical.
