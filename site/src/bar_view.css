@@ -9,16 +9,6 @@
 .edge { fill: url(#rounding); stroke: #2a160c; transition: stroke 200ms }
 .blocker .edge { fill: #ff5a2452; stroke: var(--ember); stroke-width: 4 }
 
-.bar-end { cursor: pointer; outline: none }
-.bar-end text { font-size: 23px; font-weight: 700; text-anchor: middle; fill: #351a0b }
-.reach, .pad { fill: transparent }
-.arrow { fill: none; stroke: #351a0b99; stroke-width: 2.5; stroke-linecap: round; stroke-linejoin: round }
-.bar-end:focus-visible .pad { fill: #ffffff40; stroke: #fff; stroke-width: 3 }
-
-@media (hover: hover) {
-  .bar-end:hover .pad { fill: #ffffff40 }
-}
-
 @media (prefers-reduced-motion: no-preference) {
   .trembling { animation: tremble 85ms linear infinite }
   .straining { animation: strain 220ms ease-out }

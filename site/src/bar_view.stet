@@ -1,10 +1,9 @@
 // One bar, with an end to push on each side of the lid.
+import ./bar_end { BarEnd }
 import ./bars { Bar, Move, Way, is_lettered }
-import ./bench
 import ./layout { bar_reach, bar_width }
 import ./scene { Scene }
 import ./shapes { Sliding }
-import ./words
 
 // Every bar is drawn lying across. Swapping x and y stands a numbered one upright.
 pub view Along(bar: Bar, children: view()) {
@@ -39,34 +38,7 @@ pub view BarView(bar: Bar, scene: Scene) {
         <Plank class="wood" reach={bar_reach}/>
         <Plank class="edge" reach={bar_reach}/>
       </Along>
-      for way in Way.all.reversed() { <End move={Move { bar, way }}/> }
+      for way in Way.all.reversed() { <BarEnd move={Move { bar, way }}/> }
     </g>
   </Sliding>
-}
-
-// The end that a finger would press to make this move.
-view End(move: Move) {
-  live along = -move.way.sign * (bar_reach - 26)
-  live track = layout.track(move.bar)
-  live place = if is_lettered(move.bar) { "{@along} {@track}" } else { "{@track} {@along}" }
-  live angle =
-    (if is_lettered(move.bar) { 0 } else { 90 }) + (if move.way == :back { 180 } else { 0 })
-
-  <g
-    class="bar-end"
-    transform="translate({@place})"
-    role="button"
-    aria-label="Push bar {bars.name(move.bar)} {words.direction(move)}"
-    tabindex={if move.way == :forth { 0 } else { -1 }}
-    on.click={bench.act(:push(move))}
-    on.keydown.enter={bench.act(:push(move))}
-    on.keydown.space.prevent={bench.act(:push(move))}
-  >
-    <g transform="rotate({@angle})">
-      <rect class="reach" x="-48" y="-37" width="98" height="74"/>
-      <rect class="pad" x="-23" y="-27" width="38" height="54" rx="4"/>
-      <path class="arrow" d="M-19-7l6 7l-6 7"/>
-    </g>
-    <text y="8">{bars.name(move.bar)}</text>
-  </g>
 }

@@ -1,11 +1,17 @@
+.frame { position: relative }
+
 .box {
   display: block;
   width: 100%;
   overflow: visible;
+  touch-action: none;
   user-select: none;
   -webkit-user-select: none;
   -webkit-tap-highlight-color: transparent;
 }
+
+/* A finger on the drawing drags a bar. This lies over the lid, so a finger there still scrolls. */
+.scroll-patch { position: absolute; inset: 14% 16% 24% }
 
 .shiver, .knock { pointer-events: none }
 .shiver { fill: #ff7a4d55; stroke: #ffb08f; stroke-width: 2; opacity: 0.55; transition: opacity 500ms }

@@ -10,22 +10,31 @@ import ./scene { Scene }
 import ./shapes { Panel }
 
 pub view BoxView(scene: Scene) {
-  <svg class="box" viewBox="-366 -366 732 816" role="group" aria-label="The box">
-    <Materials/>
-    <g class="whole">
-      <rect x="-352" y="-340" width="722" height="792" rx="20" opacity="0.6" filter="url(#soft)"/>
-      <Drawer scene={scene}/>
-      <Panel reach={case_reach} rx="12" fill="url(#rosewood)" stroke="#7a5034" stroke-width="1.5"/>
-      for bar in 0..bar_count { <Channel bar={bar}/> }
-      for bar in 0..bar_count { <BarView bar={bar} scene={scene}/> }
-      <g class="lid"><Lid seed={bench.design.number}/></g>
-      if scene.blocker() is some(bar) { <Shiver bar={bar} is_jolting={scene.is_jolting}/> }
-      if scene.latest is some(:knocked(_, _, square)) {
-        at = layout.middle(square.crossing)
-        <circle class="knock" cx={at.x} cy={at.y} r="40"/>
-      }
-    </g>
-  </svg>
+  <div class="frame">
+    <svg class="box" viewBox="-366 -366 732 816" role="group" aria-label="The box">
+      <Materials/>
+      <g class="whole">
+        <rect x="-352" y="-340" width="722" height="792" rx="20" opacity="0.6" filter="url(#soft)"/>
+        <Drawer scene={scene}/>
+        <Panel
+          reach={case_reach}
+          rx="12"
+          fill="url(#rosewood)"
+          stroke="#7a5034"
+          stroke-width="1.5"
+        />
+        for bar in 0..bar_count { <Channel bar={bar}/> }
+        for bar in 0..bar_count { <BarView bar={bar} scene={scene}/> }
+        <g class="lid"><Lid seed={bench.design.number}/></g>
+        if scene.blocker() is some(bar) { <Shiver bar={bar} is_jolting={scene.is_jolting}/> }
+        if scene.latest is some(:knocked(_, _, square)) {
+          at = layout.middle(square.crossing)
+          <circle class="knock" cx={at.x} cy={at.y} r="40"/>
+        }
+      </g>
+    </svg>
+    <div class="scroll-patch"></div>
+  </div>
 }
 
 // A trembling bar shows through the lid, which leads the eye to its two ends.

@@ -25,12 +25,15 @@ pub view Drawer(scene: Scene) {
   </g>
 }
 
+// The pull comes as soon as the handle is gripped, since a tug never ends in a click. A click that
+// does follow is the same pull again, which the attempt counts once.
 view Front() {
   <g
     class="front"
     role="button"
     aria-label="Pull the drawer"
     tabindex="0"
+    on.pointerdown={if event.button == 0 { bench.act(:pull) }}
     on.click={bench.act(:pull)}
     on.keydown.enter={bench.act(:pull)}
     on.keydown.space.prevent={bench.act(:pull)}

@@ -1,0 +1,79 @@
+import test_tabs { BrowserTab, open_blank_tab, open_tab, wait }
+import ./player { drawn_stops, report }
+
+with test_tabs
+
+// The middle of a control, measured in the page, since the control itself is about to move.
+fn middle_of(tab: BrowserTab, control: Str) -> (F64, F64) {
+  place = tab.bounding_box(control)
+  (place.x + place.width / 2.0, place.y + place.height / 2.0)
+}
+
+fn body() -> Text { test_tabs.css("body") }
+
+fn drag_down(tab: BrowserTab, control: Str, distances: [F64]) {
+  (x, y) = middle_of(tab, control)
+  tab.point_at(body(), x, y)
+  tab.pointer_down()
+  for distance in distances { tab.point_at(body(), x, y + distance) }
+  tab.pointer_up()
+  wait(1s)
+}
+
+test "a long drag moves a bar until a tooth stops it" {
+  tab = open_tab("/")
+  tab.click("Push bar 6 down")
+  drag_down(tab, "Push bar 6 up", [-90.0])
+  expect drawn_stops(tab) == "221012210221"
+  expect report(tab) == "Bar 6 won't go up. Bar E trembles."
+
+  drag_down(tab, "Push bar 1 up", [-90.0])
+  expect drawn_stops(tab) == "221012010221"
+}
+
+test "a short, shaky drag is one step, and letting go isn't another" {
+  tab = open_tab("/")
+  drag_down(tab, "Push bar 1 up", [-15.0, -12.0, -16.0, -11.0])
+  expect drawn_stops(tab) == "221012110221"
+  tab.click("Push bar 1 up")
+  expect drawn_stops(tab) == "221012010221"
+}
+
+test "a drag there and back leaves the bar where it was" {
+  tab = open_tab("/")
+  drag_down(tab, "Push bar 1 up", [-44.0, 0.0])
+  expect drawn_stops(tab) == "221012210221" and report(tab) == "Bar 1 slides down."
+}
+
+test "an interrupted touch lets go of the bar" {
+  tab = open_blank_tab()
+  tab.add_touch_screen()
+  tab.visit("/")
+  (x, y) = middle_of(tab, "Push bar 1 up")
+  tab.finger_down(body(), x, y)
+  tab.finger_move(body(), x, y - 22.0)
+  tab.cancel_touch()
+  tab.point_at(body(), x, y)
+  expect drawn_stops(tab) == "221012110221"
+  tab.tap("Push bar 1 up")
+  expect drawn_stops(tab) == "221012010221"
+}
+
+test "the drawer can be tugged with a finger" {
+  tab = open_blank_tab()
+  tab.add_touch_screen()
+  tab.visit("/")
+  (x, y) = middle_of(tab, "Pull the drawer")
+  tab.finger_down(body(), x, y)
+  tab.finger_move(body(), x, y + 40.0)
+  tab.finger_up()
+  expect report(tab) == "The drawer is held fast. Bar F trembles."
+}
+
+test "the arrow keys move a bar along its own length only" {
+  tab = open_tab("/")
+  for key in ["up", "left", "up", "right"] { tab.press_in("Push bar 1 down", key) }
+  expect drawn_stops(tab) == "221012010221"
+  tab.press("enter")
+  expect drawn_stops(tab) == "221012110221"
+}

@@ -1,0 +1,42 @@
+// Turns a drag along a bar into whole steps.
+import ./bars { Bar, Move, Way }
+
+// How far the pointer travels for each step, in pixels. It's the same on every screen, since a
+// finger is no finer on a small one.
+const stride = 22.0
+
+// A step is taken this far into a stride. It's over half, so that a shaky hand can't undo the step.
+const tipping_point = 14.0
+
+pub type Grip {
+  bar: Bar,
+  pub readonly pointer: Int,
+  // Where the pointer would be if it had moved just as far as the bar has.
+  anchor: F64,
+  // The way that the bar has refused to go, which isn't tried again until the pointer eases off.
+  stuck: Way? = none,
+  pub readonly has_pushed: Bool = false,
+}
+
+fn along(bar: Bar, x: F64, y: F64) -> F64 {
+  if bars.is_lettered(bar) { x } else { y }
+}
+
+pub fn Grip.new(bar: Bar, pointer: Int, x: F64, y: F64) -> Grip {
+  Grip { bar, pointer, anchor: along(bar, x, y) }
+}
+
+// The next move that would bring the bar toward the pointer. Tell `answer` how it went.
+pub fn Grip.follow(edit self, x: F64, y: F64) -> Move? {
+  pull = along(@bar, x, y) - @anchor
+  if pull.abs() < stride / 4.0 { @stuck = none }
+  way = if pull < 0.0 { Way.back } else { Way.forth }
+  if pull.abs() < tipping_point or @stuck == way { return none }
+  Move { bar: @bar, way }
+}
+
+pub fn Grip.answer(edit self, move: Move, has_slid: Bool) {
+  @has_pushed = true
+  @stuck = if has_slid { none } else { move.way }
+  if has_slid { @anchor += F64(move.way.sign) * stride }
+}
