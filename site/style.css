@@ -19,3 +19,12 @@ body {
   color: var(--cream);
   background: radial-gradient(ellipse 85% 95% at 30% 38%, #2c473c, #172822 60%, #0e1815) #0e1815;
 }
+
+.paper {
+  --ring: #2f5d80;
+  color: #3d2a16;
+  color-scheme: light;
+  border-radius: 3px;
+  background: linear-gradient(160deg, #f8f0dc, #eee1c3);
+  box-shadow: inset 0 0 40px #a8834422, 0 8px 22px #0008;
+}

@@ -1,5 +1,6 @@
 import ./bench
 import ./box_view { BoxView }
+import ./sheet { Sheet }
 import ./words
 
 view Page() {
@@ -15,6 +16,7 @@ view Page() {
       <p class="report" role="status">
         {bench.scene.latest.map(words.describe) else "Twelve bars cross under the lid."}
       </p>
+      <Sheet scene={bench.scene}/>
     </div>
   </main>
 }

@@ -63,3 +63,8 @@ pub data Square { crossing: Crossing, column: Stop, row: Stop }
 pub fn Crossing.square_at(self, pose: Pose) -> Square {
   Square { crossing: self, column: pose[@lettered], row: pose[@numbered] }
 }
+
+// The nine squares as they're read on the page, from the top left.
+pub fn Crossing.squares(self) -> List<Square> {
+  List.filled_by(9, i => Square { crossing: self, column: i % 3, row: 2 - i / 3 })
+}

@@ -27,7 +27,7 @@ pub view BoxView(scene: Scene) {
         for bar in 0..bar_count { <BarView bar={bar} scene={scene}/> }
         <g class="lid"><Lid seed={bench.design.number}/></g>
         if scene.blocker() is some(bar) { <Shiver bar={bar} is_jolting={scene.is_jolting}/> }
-        if scene.latest is some(:knocked(_, _, square)) {
+        if scene.knock() is some(square) {
           at = layout.middle(square.crossing)
           <circle class="knock" cx={at.x} cy={at.y} r="40"/>
         }

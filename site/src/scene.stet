@@ -1,5 +1,5 @@
 import ./attempt { Outcome }
-import ./bars { Bar, Move, Pose }
+import ./bars { Bar, Move, Pose, Square }
 
 // The box at one moment. `is_jolting` is true for just the instant after the latest outcome.
 pub data Scene { pose: Pose, latest: Outcome?, is_jolting: Bool }
@@ -14,4 +14,10 @@ pub fn Scene.refused(self) -> Move? {
     :knocked(move, _, _) | :at_end(move) => move
     else => none
   }
+}
+
+// The square where a tooth has just met wood.
+pub fn Scene.knock(self) -> Square? {
+  :knocked(_, _, square) = (try @latest) else return none
+  square
 }

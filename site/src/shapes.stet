@@ -15,3 +15,7 @@ pub view Sliding(bar: Bar, pose: Pose, children: view()) {
     children()
   </g>
 }
+
+pub view At(point: layout.Point, children: view()) {
+  <g transform="translate({point.x} {point.y})">children()</g>
+}

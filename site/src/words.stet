@@ -1,6 +1,7 @@
 // What the page says about the things that happen to the box.
 import ./attempt { Outcome }
-import ./bars { Move, Way, name }
+import ./bars { Move, Square, Way, name }
+import ./sketch { Stroke }
 
 table way_name(is_lettered: Bool, way: Way) -> Str {
   true  | :back  => "left"
@@ -20,4 +21,13 @@ pub fn describe(outcome: Outcome) -> Text {
     :held(bar) => "The drawer is held fast. Bar {name(bar)} trembles."
     :opened => "The drawer slides open."
   }
+}
+
+const row_names: [Str; 3] = ["Bottom", "Middle", "Top"]
+const column_names: [Str; 3] = ["left", "center", "right"]
+
+pub fn place(square: Square) -> Text { "{row_names[square.row]} {column_names[square.column]}" }
+
+pub fn meaning(stroke: Stroke) -> Text {
+  "{stroke.mark.name}, {if stroke.medium == :ink { "felt" } else { "suspected" }}"
 }

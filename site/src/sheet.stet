@@ -1,0 +1,84 @@
+// The tracing sheet: a plan of the whole lid, a close-up of one crossing, and a key to the marks.
+import ./bars { all_crossings, bar_count, is_lettered }
+import ./bench
+import ./close_up { CloseUp, Swatch }
+import ./layout
+import ./lock { Mark }
+import ./scene { Scene }
+import ./shapes { At, Panel }
+import ./sketch { Medium, Stroke }
+import ./tracing { StrokeView, ToothMark, Tracing }
+import ./words
+
+const label_margin = -261
+
+view Plan(scene: Scene) {
+  <svg class="plan" viewBox="-276 -276 528 522" role="img" aria-label="A plan of the lid">
+    for bar in 0..bar_count {
+      <text
+        class.blamed={scene.blocker() == bar}
+        x={if is_lettered(bar) { label_margin } else { layout.track(bar) }}
+        y={if is_lettered(bar) { layout.track(bar) } else { label_margin }}
+      >
+        {bars.name(bar)}
+      </text>
+    }
+    <Tracing scene={scene}/>
+    for i, crossing in all_crossings key i {
+      <At point={layout.middle(crossing)}>
+        <Panel
+          class="crossing"
+          class.chosen={crossing == bench.close_up}
+          data-crossing={crossing.name()}
+          reach={layout.bar_spacing / 2}
+          rx="9"
+          transform="translate(0 {layout.offset(crossing.numbered, scene.pose).y})"
+          on.click={bench.look_at(crossing)}
+        />
+      </At>
+    }
+  </svg>
+}
+
+view CrossingPicker() {
+  fn pick(name: Str) {
+    if all_crossings.first_where(it => it.name() == name) is some(found) { bench.look_at(found) }
+  }
+
+  <label class="picker">
+    "Crossing"
+    <select value={bench.close_up.name()} on.change={pick(value)}>
+      for i, crossing in all_crossings key i {
+        <option value={crossing.name()}>{crossing.name()}</option>
+      }
+    </select>
+  </label>
+}
+
+view Key() {
+  <ul class="key">
+    <li><span><Swatch><ToothMark is_suspected={true}/></Swatch></span>"where the tooth is"</li>
+    for medium in Medium.all.reversed() {
+      for mark in Mark.all {
+        stroke = Stroke { mark, medium }
+        <li><span><Swatch><StrokeView stroke={stroke}/></Swatch></span>{words.meaning(stroke)}</li>
+      }
+    }
+  </ul>
+}
+
+pub view Sheet(scene: Scene) {
+  <section class="paper" aria-label="Tracing sheet">
+    <Plan scene={scene}/>
+    <div class="margin">
+      <div>
+        <CrossingPicker/>
+        <CloseUp crossing={bench.close_up} scene={scene}/>
+      </div>
+      <div>
+        <p>"Tap a square here to pencil a notch, and again for wood."</p>
+        <Key/>
+      </div>
+    </div>
+  </section>
+}

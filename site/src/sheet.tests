@@ -1,0 +1,51 @@
+import test_tabs { BrowserTab, css, open_tab }
+
+with test_tabs
+
+fn squares(tab: BrowserTab) -> List<Text> {
+  labels = List.filled_by(9, i => tab.name_of(css(".close-up button:nth-of-type({i + 1})")))
+  labels.filter(label => not label.ends_with("blank"))
+}
+
+// Whether the plan has this kind of mark at a place on a bar's strip.
+fn has_mark(tab: BrowserTab, bar: Str, place: Str, kind: Str) -> Bool {
+  tab.count(css(".plan [data-bar='{bar}'] [transform='translate({place})'] > {kind}")) == 1
+}
+
+test "the sheet starts blank, and a knock inks the wood and the notch beside it" {
+  tab = open_tab("/")
+  expect tab.count(css(".plan .ink")) == 0 and tab.count(css(".plan .suspected")) == 0
+
+  tab.click("Push bar F left")
+  expect tab.value("Crossing") == "F3"
+  expect squares(tab) == ["Bottom center: wood, felt", "Bottom right: notch, felt"]
+  expect tab.is_disabled("Bottom center: wood, felt")
+  expect tab.name_of(css("[aria-current=location]")) == "Bottom right: notch, felt"
+
+  // The middle of F3 is at (-37, 185).
+  expect tab.count(css(".plan .ink")) == 2 and tab.count(css(".plan .suspected")) == 1
+  expect has_mark(tab, "3", "-37 201", ".ink.wood") and has_mark(tab, "3", "-21 201", ".ink.notch")
+}
+
+test "the pencil goes from notch to wood to blank, on the chosen crossing only" {
+  tab = open_tab("/")
+  tab.click(css("[data-crossing=B5]"))
+  tab.click("Top left: blank")
+  expect has_mark(tab, "5", "95 -127", ".pencil.notch")
+
+  tab.type("Crossing", "E2")
+  expect squares(tab).is_empty()
+  tab.type("Crossing", "B5")
+  tab.click("Top left: notch, suspected")
+  expect has_mark(tab, "5", "95 -127", ".pencil.wood")
+  tab.click("Top left: wood, suspected")
+  expect tab.count(css(".plan .pencil")) == 0
+}
+
+test "ink goes over a wrong guess" {
+  tab = open_tab("/")
+  tab.type("Crossing", "F3")
+  tab.click("Bottom center: blank")
+  tab.click("Push bar F left")
+  expect squares(tab) == ["Bottom center: wood, felt", "Bottom right: notch, felt"]
+}

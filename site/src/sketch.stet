@@ -1,0 +1,27 @@
+// The marks on the tracing sheet. Pencil is what the player suspects, and ink is what they've felt.
+import ./bars { Square }
+import ./lock { Mark }
+
+pub type Sketch { pub readonly guesses: Map<Square, Mark> = Map() }
+
+pub fn Sketch.new() -> Sketch { Sketch {} }
+
+// Each touch of the pencil goes on from blank to notch, to wood, and to blank again.
+pub fn Sketch.pencil(edit self, square: Square) {
+  match @guesses.get(square) {
+    none => @guesses[square] = :notch
+    some(:notch) => @guesses[square] = :wood
+    some(:wood) => _ = @guesses.swap_remove(square)
+  }
+}
+
+pub type Medium = pencil | ink
+pub data Stroke { mark: Mark, medium: Medium }
+
+// Ink goes over pencil, so a guess never hides what's known.
+pub fn Sketch.under_ink(self, ink: Map<Square, Mark>) -> Map<Square, Stroke> {
+  var strokes = Map<Square, Stroke>()
+  for square, mark in @guesses { strokes[square] = Stroke { mark, medium: :pencil } }
+  for square, mark in ink { strokes[square] = Stroke { mark, medium: :ink } }
+  strokes
+}
