@@ -1,7 +1,7 @@
 import ./bench
 import ./box_view { BoxView }
+import ./report { Report, Tools }
 import ./sheet { Sheet }
-import ./words
 
 view Page() {
   <main class="dark">
@@ -13,9 +13,8 @@ view Page() {
     </header>
     <div class="stage"><BoxView scene={bench.scene}/></div>
     <div class="desk">
-      <p class="report" role="status">
-        {bench.scene.latest.map(words.describe) else "Twelve bars cross under the lid."}
-      </p>
+      <Report scene={bench.scene}/>
+      <Tools/>
       <Sheet scene={bench.scene}/>
     </div>
   </main>

@@ -75,6 +75,7 @@ pub view BarEnd(move: Move) {
   <g
     id="bar-{move.bar}-{move.way.name}"
     class="bar-end"
+    class.hinted={bench.hint?.first() == move}
     transform="translate({@place})"
     role="button"
     aria-label="Push bar {bars.name(move.bar)} {words.direction(move)}"

@@ -31,3 +31,23 @@ pub fn place(square: Square) -> Text { "{row_names[square.row]} {column_names[sq
 pub fn meaning(stroke: Stroke) -> Text {
   "{stroke.mark.name}, {if stroke.medium == :ink { "felt" } else { "suspected" }}"
 }
+
+pub fn advise(outcome: Outcome) -> Text {
+  match outcome {
+    :slid(_) => "Pull the drawer whenever you think that it might be free."
+    :knocked(_, blocker, square) =>
+      "A tooth meets wood at {square.crossing.name()}. Moving bar {name(blocker)} may line up a notch."
+    :at_end(_) => "Each bar has three stops. Push its other end to send it back."
+    :held(bar) => "Bar {name(bar)} lets go at one end of its travel. Tap or drag either end of it."
+    :opened => "There's something inside."
+  }
+}
+
+// Gives away just the first move of a way to the drawer, and its length.
+pub fn hint(way: [Move]) -> (Text, Text) {
+  move = way.first() else return ("Try the drawer.", "Nothing is holding it now.")
+  (
+    "Try pushing bar {name(move.bar)} {direction(move)}.",
+    "The drawer is {way.size.with_noun("step", "steps")} from free.",
+  )
+}
