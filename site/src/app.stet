@@ -1,7 +1,7 @@
 import ./bench
 import ./box_view { BoxView }
 import ./report { Report, Tools }
-import ./sheet { Sheet }
+import ./sheet { Sheet, SheetOptions }
 
 view Page() {
   <main class="dark">
@@ -16,6 +16,7 @@ view Page() {
       <Report scene={bench.scene}/>
       <Tools/>
       <Sheet scene={bench.scene}/>
+      <SheetOptions/>
     </div>
   </main>
 }

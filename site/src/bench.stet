@@ -2,6 +2,7 @@
 import ./attempt { Attempt, Deed, Outcome }
 import ./bars { Crossing, Move, Square }
 import ./maker { Design }
+import ./preferences
 import ./scene { Scene }
 import ./sketch { Sketch }
 import ./solver
@@ -16,7 +17,8 @@ pub var hints_taken = 0
 // The shortest way to the drawer, from when the player asks until their next deed.
 pub var hint: List<Move>? = none
 
-pub live strokes = @sketch.under_ink(@attempt.felt())
+live ink = if preferences.chosen.inks_what_is_felt { @attempt.felt() } else { Map() }
+pub live strokes = @sketch.under_ink(@ink)
 
 pub live scene = Scene {
   pose: @attempt.pose,

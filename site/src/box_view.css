@@ -13,6 +13,8 @@
 /* A finger on the drawing drags a bar. This lies over the lid, so a finger there still scrolls. */
 .scroll-patch { position: absolute; inset: 14% 16% 24% }
 
+.vellum { fill: #f8f0dc; opacity: 0.88 }
+
 .shiver, .knock { pointer-events: none }
 .shiver { fill: #ff7a4d55; stroke: #ffb08f; stroke-width: 2; opacity: 0.55; transition: opacity 500ms }
 .shiver.strong { opacity: 1; transition: none }

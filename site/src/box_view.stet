@@ -6,8 +6,10 @@ import ./drawer { Drawer }
 import ./layout { case_reach }
 import ./lid { Lid }
 import ./materials { Materials }
+import ./preferences
 import ./scene { Scene }
 import ./shapes { Panel }
+import ./tracing { Tracing }
 
 pub view BoxView(scene: Scene) {
   <div class="frame">
@@ -26,10 +28,14 @@ pub view BoxView(scene: Scene) {
         for bar in 0..bar_count { <Channel bar={bar}/> }
         for bar in 0..bar_count { <BarView bar={bar} scene={scene}/> }
         <g class="lid"><Lid seed={bench.design.number}/></g>
+        if preferences.chosen.has_tracing_on_lid {
+          <Panel class="vellum" reach={layout.lid_reach - 16} rx="2"/>
+          <Tracing scene={scene}/>
+        }
         if scene.blocker() is some(bar) { <Shiver bar={bar} is_jolting={scene.is_jolting}/> }
         if scene.knock() is some(square) {
           at = layout.middle(square.crossing)
-          <circle class="knock" cx={at.x} cy={at.y} r="40"/>
+          <circle class="knock" cx={at.x} cy={at.y + layout.offset(square.crossing.numbered, scene.pose).y} r="40"/>
         }
       </g>
     </svg>

@@ -25,6 +25,8 @@ p { margin-bottom: 0.4rem; font-style: italic }
 .key li { display: flex; gap: 0.5rem; align-items: center; margin: 0 }
 .key span { width: 15px; height: 15px }
 
+.options { --gap: 0.5rem 1.75rem }
+
 @media (max-width: 34rem), (56rem < width < 70rem) {
   section { grid-template-columns: minmax(0, 1fr) }
   .margin { grid-row: 1; grid-template-columns: 168px 1fr; align-items: center }

@@ -4,6 +4,7 @@ import ./bench
 import ./close_up { CloseUp, Swatch }
 import ./layout
 import ./lock { Mark }
+import ./preferences
 import ./scene { Scene }
 import ./shapes { At, Panel }
 import ./sketch { Medium, Stroke }
@@ -81,4 +82,25 @@ pub view Sheet(scene: Scene) {
       </div>
     </div>
   </section>
+}
+
+view Switch(is_on: Bool, on.flip: Bool, children: view()) {
+  <label>
+    <input type="checkbox" role="switch" checked={is_on} on.change={on.flip(checked)}/>
+    children()
+  </label>
+}
+
+pub view SheetOptions() {
+  <div class="row options">
+    <Switch
+      is_on={preferences.chosen.has_tracing_on_lid}
+      on.flip={preferences.set_tracing_on_lid(value)}
+    >
+      "Lay the tracing on the lid"
+    </Switch>
+    <Switch is_on={preferences.chosen.inks_what_is_felt} on.flip={preferences.set_inking(value)}>
+      "Ink what I've felt"
+    </Switch>
+  </div>
 }

@@ -49,3 +49,23 @@ test "ink goes over a wrong guess" {
   tab.click("Push bar F left")
   expect squares(tab) == ["Bottom center: wood, felt", "Bottom right: notch, felt"]
 }
+
+test "with the ink off, the player marks a knock by hand" {
+  tab = open_tab("/")
+  tab.click("Ink what I've felt")
+  tab.click("Push bar F left")
+  expect squares(tab).is_empty()
+  tab.click(css(".close-up .knocked"))
+  tab.click(css(".close-up .knocked"))
+  expect squares(tab) == ["Bottom center: wood, suspected"]
+}
+
+test "the tracing can be laid on the lid, and stays there after a reload" {
+  tab = open_tab("/")
+  tab.click("Push bar F left")
+  expect tab.count(css(".box .ink")) == 0
+  tab.click("Lay the tracing on the lid")
+  expect tab.count(css(".box .ink")) == 2
+  tab.reload()
+  expect tab.count(css(".box .tracing")) == 1
+}
