@@ -1,5 +1,6 @@
 import ./bench
 import ./box_view { BoxView }
+import ./letter { Letter }
 import ./report { Report, Tools }
 import ./sheet { Sheet, SheetOptions }
 
@@ -14,7 +15,7 @@ view Page() {
     <div class="stage"><BoxView scene={bench.scene}/></div>
     <div class="desk">
       <Report scene={bench.scene}/>
-      <Tools/>
+      if bench.attempt.is_open { <Letter/> } else { <Tools/> }
       <Sheet scene={bench.scene}/>
       <SheetOptions/>
     </div>

@@ -13,6 +13,14 @@
 /* A finger on the drawing drags a bar. This lies over the lid, so a finger there still scrolls. */
 .scroll-patch { position: absolute; inset: 14% 16% 24% }
 
+/* The box draws back to make room for its drawer. */
+.whole { transform-origin: 0 -356px }
+.whole.open { scale: 0.84 }
+
+@media (prefers-reduced-motion: no-preference) {
+  .whole { transition: scale 900ms ease-in-out }
+}
+
 .vellum { fill: #f8f0dc; opacity: 0.88 }
 
 .shiver, .knock { pointer-events: none }

@@ -15,7 +15,7 @@ pub view BoxView(scene: Scene) {
   <div class="frame">
     <svg class="box" viewBox="-366 -366 732 816" role="group" aria-label="The box">
       <Materials/>
-      <g class="whole">
+      <g class="whole" class.open={scene.is_open()}>
         <rect x="-352" y="-340" width="722" height="792" rx="20" opacity="0.6" filter="url(#soft)"/>
         <Drawer scene={scene}/>
         <Panel

@@ -18,7 +18,7 @@ view SquareButton(square: Square, scene: Scene) {
     class.knocked={scene.knock() == square}
     aria-label="{words.place(square)}: {@stroke.map(words.meaning) else "blank"}"
     aria-current={if square.crossing.square_at(scene.pose) == square { "location" } else { "false" }}
-    disabled={@stroke?.medium == :ink}
+    disabled={@stroke?.medium == :ink or bench.attempt.is_open}
     on.click={bench.pencil(square)}
   >
     if @stroke is some(stroke) { <Swatch><StrokeView stroke={stroke}/></Swatch> }

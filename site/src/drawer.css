@@ -5,7 +5,7 @@
 .front:hover .handle { stroke: #ffe9ac }
 .front:focus-visible .stringing { stroke: #fff; stroke-width: 3 }
 
-.drawer.open { translate: 0 20px }
+.drawer.open { translate: 0 170px }
 
 @media (prefers-reduced-motion: no-preference) {
   .drawer { transition: translate 900ms ease-in-out }

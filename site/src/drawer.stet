@@ -1,5 +1,6 @@
 // The front of the case, and the drawer in it.
 import ./bench
+import ./keepsake { KeepsakeView }
 import ./layout { case_reach, grid_reach }
 import ./scene { Scene }
 
@@ -20,8 +21,10 @@ pub view Drawer(scene: Scene) {
       class.open={scene.is_open()}
       class.rattling={scene.is_jolting and scene.latest is some(:held(_))}
     >
+      <Tray is_filled={bench.attempt.is_open}/>
       <Front/>
     </g>
+    <rect x={-case_reach + 12} width={2 * case_reach - 24} height="11" fill="#26140f"/>
   </g>
 }
 
@@ -47,4 +50,19 @@ view Front() {
       <circle cx={x} cy="34" r="5.5" fill="url(#brass)" stroke="#4a3010"/>
     }
   </g>
+}
+
+// The inside, which is hidden under the case until the drawer slides out.
+view Tray(is_filled: Bool) {
+  <rect x={-grid_reach + 4} y="-166" width={2 * grid_reach - 8} height="180" fill="url(#maple)"/>
+  <rect x={-grid_reach + 15} y="-166" width={2 * grid_reach - 30} height="170" fill="url(#velvet)"/>
+  if is_filled {
+    <g transform="translate(-88 -68) scale(1.1)"><KeepsakeView keepsake={keepsake.inside(bench.design)}/></g>
+    <g transform="translate(92 -68) rotate(-7)">
+      <rect x="-66" y="-39" width="140" height="90" opacity="0.4"/>
+      <rect x="-70" y="-45" width="140" height="90" fill="#f3e7cb"/>
+      <path d="M-70-45L0 6L70-45" fill="#e9d9b5" stroke="#b39b6c"/>
+      <circle cy="6" r="12" fill="#a82a20" stroke="#7d1b14" stroke-width="3"/>
+    </g>
+  }
 }

@@ -52,6 +52,11 @@ pub view Materials() {
       <stop offset="0.5" stop-color="#805020" stop-opacity="0.02"/>
       <stop offset="1" stop-color="#150600" stop-opacity="0.36"/>
     </linearGradient>
+    <linearGradient id="velvet" x2="0" y2="1">
+      <stop offset="0" stop-color="#080d1c"/>
+      <stop offset="0.35" stop-color="#22345e"/>
+      <stop offset="1" stop-color="#2c4378"/>
+    </linearGradient>
     <filter id="soft" x="-20%" y="-20%" width="140%" height="140%">
       <feGaussianBlur stdDeviation="7"/>
     </filter>

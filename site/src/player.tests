@@ -28,3 +28,8 @@ pub fn drawn_stops(tab: BrowserTab) -> Text {
 
   stops
 }
+
+pub fn open_the_box(tab: BrowserTab) {
+  for move in first_puzzle().opening() { push(tab, move) }
+  tab.click("Pull the drawer")
+}

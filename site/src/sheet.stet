@@ -77,7 +77,11 @@ pub view Sheet(scene: Scene) {
         <CloseUp crossing={bench.close_up} scene={scene}/>
       </div>
       <div>
-        <p>"Tap a square here to pencil a notch, and again for wood."</p>
+        if bench.attempt.is_open {
+          <p>"Any wrong guesses are crossed out on the plan."</p>
+        } else {
+          <p>"Tap a square here to pencil a notch, and again for wood."</p>
+        }
         <Key/>
       </div>
     </div>

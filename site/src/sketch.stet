@@ -1,6 +1,6 @@
 // The marks on the tracing sheet. Pencil is what the player suspects, and ink is what they've felt.
 import ./bars { Square }
-import ./lock { Mark }
+import ./lock { Lock, Mark }
 
 pub type Sketch { pub readonly guesses: Map<Square, Mark> = Map() }
 
@@ -24,4 +24,9 @@ pub fn Sketch.under_ink(self, ink: Map<Square, Mark>) -> Map<Square, Stroke> {
   for square, mark in @guesses { strokes[square] = Stroke { mark, medium: :pencil } }
   for square, mark in ink { strokes[square] = Stroke { mark, medium: :ink } }
   strokes
+}
+
+// A bar is only ever cut where a tooth travels, so it's all wood at a crossing that has none.
+pub fn Sketch.mistakes(self, lock: Lock) -> List<Square> {
+  @guesses.keys().filter(square => @guesses.get(square) != (lock.mark_at(square) else :wood))
 }

@@ -8,6 +8,7 @@
 
 .pencil { fill: none; stroke: #4a5568; stroke-width: 1.1; stroke-linecap: round; stroke-linejoin: round }
 .pencil.notch { fill: #f3f5f6 }
+.mistake { stroke: #d12a10; stroke-width: 2; stroke-linecap: round }
 
 .tooth { fill: #8a7755 }
 .tooth.suspected { fill: #e0a92e; stroke: #5d3c0c }

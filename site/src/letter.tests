@@ -1,0 +1,33 @@
+import test_tabs { css, open_tab }
+import ./player { open_the_box }
+
+with test_tabs
+
+test "the letter adds up the attempt, and the sheet crosses out wrong guesses only then" {
+  tab = open_tab("/")
+  for control in [
+    "Hint", "Hint", "Push bar 1 up", "Step back", "Pull the drawer", "Push bar F left",
+  ] {
+    tab.click(control)
+  }
+
+  // F3 is cut along its top and down its right side.
+  for square in ["Top left", "Top right", "Middle left"] { tab.click("{square}: blank") }
+  tab.type("Crossing", "A1")  // There's no tooth here.
+  tab.click("Top left: blank")
+  tab.click("Top left: notch, suspected")
+  expect tab.count(css(".mistake")) == 0
+
+  open_the_box(tab)
+  expect tab.is_visible("Inside is a carved wren, and a note.")
+  expect tab.texts(css("dd")) == ["12", "10", "2", "1", "3 of 4"]
+  expect tab.count(css(".mistake")) == 1
+  expect tab.count(css("[transform='translate(-53 185)'] > .mistake")) == 1
+  expect tab.is_disabled("Top right: blank")
+}
+
+test "someone who made no guesses isn't marked on them" {
+  tab = open_tab("/")
+  open_the_box(tab)
+  expect tab.texts(css("dd")) == ["10", "10", "0", "0"]
+}
