@@ -1,5 +1,6 @@
 /* The box is as tall as the window allows, with everything else beside it. */
 main {
+  --slide-time: 0s;
   display: grid;
   grid-template:
     "stage header" auto
@@ -11,6 +12,11 @@ main {
   color: inherit;
   background: none;
   outline: none;
+}
+
+/* Bars glide only for a real move. If they glided to a distant pose, they'd pass through each other. */
+@media (prefers-reduced-motion: no-preference) {
+  main.moving { --slide-time: 140ms }
 }
 
 header { grid-area: header; display: flex; gap: 0.5rem; align-items: start; justify-content: space-between }

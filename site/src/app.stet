@@ -1,22 +1,29 @@
 import ./bench
 import ./box_view { BoxView }
 import ./letter { Letter }
+import ./replay
+import ./replay_controls { ReplayControls }
 import ./report { Report, Tools }
 import ./sheet { Sheet, SheetOptions }
 
 view Page() {
-  <main class="dark">
+  <main class="dark" class.moving={replay.scene.is_jolting}>
     <header>
       <hgroup>
         <h1>"The Cabinetmaker's Last Box"</h1>
         <p>{bench.design.title()}</p>
       </hgroup>
     </header>
-    <div class="stage"><BoxView scene={bench.scene}/></div>
+    <div class="stage"><BoxView scene={replay.scene} is_clear={replay.is_clear}/></div>
     <div class="desk">
-      <Report scene={bench.scene}/>
-      if bench.attempt.is_open { <Letter/> } else { <Tools/> }
-      <Sheet scene={bench.scene}/>
+      <Report scene={replay.scene}/>
+      if bench.attempt.is_open {
+        <ReplayControls/>
+        <Letter/>
+      } else {
+        <Tools/>
+      }
+      <Sheet scene={replay.scene}/>
       <SheetOptions/>
     </div>
   </main>

@@ -1,6 +1,7 @@
 .bar-end { cursor: grab; outline: none }
 .bar-end:active { cursor: grabbing }
-.bar-end text { font-size: 23px; font-weight: 700; text-anchor: middle; fill: #351a0b }
+.bar-end[aria-disabled=true] { opacity: 1; pointer-events: none }
+.bar-end text { font-size: 23px; font-weight: 700; text-anchor: middle; fill: var(--label, #351a0b) }
 .reach, .pad { fill: transparent }
 .arrow { fill: none; stroke: #351a0b99; stroke-width: 2.5; stroke-linecap: round; stroke-linejoin: round }
 .hinted .pad { fill: #b8ffd9aa; stroke: #eafff4; stroke-width: 3; filter: drop-shadow(0 0 8px #5dffb0) }

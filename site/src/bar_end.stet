@@ -79,7 +79,8 @@ pub view BarEnd(move: Move) {
     transform="translate({@place})"
     role="button"
     aria-label="Push bar {bars.name(move.bar)} {words.direction(move)}"
-    tabindex={if move.way == :forth { 0 } else { -1 }}
+    aria-disabled={bench.attempt.is_open}
+    tabindex={if move.way == :forth and not bench.attempt.is_open { 0 } else { -1 }}
     on.pointerdown={take_hold(event)}
     on.pointermove={drag(event)}
     on.pointerup={let_go(event)}

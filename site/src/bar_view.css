@@ -4,9 +4,13 @@
 .bar { --x: 1px; --y: 0px }
 .bar.numbered { --x: 0px; --y: 1px }
 
-.wood { fill: url(#maple) }
+.wood { fill: url(#maple); transition: opacity 1.5s }
 .numbered .wood { fill: url(#cherry) }
+.wood.clear { opacity: 0.3 }
+.numbered .wood.clear { opacity: 0.52 }
+
 .edge { fill: url(#rounding); stroke: #2a160c; transition: stroke 200ms }
+.edge.clear { stroke: #ffe3b488 }
 .blocker .edge { fill: #ff5a2452; stroke: var(--ember); stroke-width: 4 }
 
 @media (prefers-reduced-motion: no-preference) {

@@ -21,7 +21,8 @@ pub view Channel(bar: Bar) {
   <Along bar={bar}><Plank class="channel" reach={bar_reach + layout.step}/></Along>
 }
 
-pub view BarView(bar: Bar, scene: Scene) {
+// Its children slide, strain and tremble with the bar.
+pub view Carried(bar: Bar, scene: Scene, children: view()) {
   live strain = if scene.refused() is some(move) and move.bar == bar { move.way.sign } else { 0 }
 
   <Sliding bar={bar} pose={scene.pose}>
@@ -34,11 +35,17 @@ pub view BarView(bar: Bar, scene: Scene) {
       style.--strain={@strain}
       data-name={bars.name(bar)}
     >
-      <Along bar={bar}>
-        <Plank class="wood" reach={bar_reach}/>
-        <Plank class="edge" reach={bar_reach}/>
-      </Along>
-      for way in Way.all.reversed() { <BarEnd move={Move { bar, way }}/> }
+      children()
     </g>
   </Sliding>
+}
+
+pub view BarView(bar: Bar, scene: Scene, is_clear: Bool) {
+  <Carried bar={bar} scene={scene}>
+    <Along bar={bar}>
+      <Plank class="wood" class.clear={is_clear} reach={bar_reach}/>
+      <Plank class="edge" class.clear={is_clear} reach={bar_reach}/>
+    </Along>
+    for way in Way.all.reversed() { <BarEnd move={Move { bar, way }}/> }
+  </Carried>
 }

@@ -1,6 +1,7 @@
 .frame { position: relative }
 
 .box {
+  --drawer-travel: 170px;
   display: block;
   width: 100%;
   overflow: visible;
@@ -21,6 +22,9 @@
   .whole { transition: scale 900ms ease-in-out }
 }
 
+.clear { --label: #fff0d0 }
+.clear .lid { opacity: 0.06; transition: opacity 1.5s }
+.glass { fill: #d6f0ff0d; stroke: #fff0d088; stroke-width: 1.5 }
 .vellum { fill: #f8f0dc; opacity: 0.88 }
 
 .shiver, .knock { pointer-events: none }

@@ -6,16 +6,17 @@ import ./drawer { Drawer }
 import ./layout { case_reach }
 import ./lid { Lid }
 import ./materials { Materials }
+import ./mechanism { Mechanism }
 import ./preferences
 import ./scene { Scene }
 import ./shapes { Panel }
 import ./tracing { Tracing }
 
-pub view BoxView(scene: Scene) {
+pub view BoxView(scene: Scene, is_clear: Bool) {
   <div class="frame">
     <svg class="box" viewBox="-366 -366 732 816" role="group" aria-label="The box">
       <Materials/>
-      <g class="whole" class.open={scene.is_open()}>
+      <g class="whole" class.clear={is_clear} class.open={scene.is_open()}>
         <rect x="-352" y="-340" width="722" height="792" rx="20" opacity="0.6" filter="url(#soft)"/>
         <Drawer scene={scene}/>
         <Panel
@@ -26,13 +27,16 @@ pub view BoxView(scene: Scene) {
           stroke-width="1.5"
         />
         for bar in 0..bar_count { <Channel bar={bar}/> }
-        for bar in 0..bar_count { <BarView bar={bar} scene={scene}/> }
+        for bar in 0..bar_count { <BarView bar={bar} scene={scene} is_clear={is_clear}/> }
         <g class="lid"><Lid seed={bench.design.number}/></g>
-        if preferences.chosen.has_tracing_on_lid {
+        if is_clear {
+          <Panel class="glass" reach={layout.lid_reach} rx="7"/>
+          <Mechanism lock={bench.attempt.lock} scene={scene}/>
+        } else if preferences.chosen.has_tracing_on_lid {
           <Panel class="vellum" reach={layout.lid_reach - 16} rx="2"/>
           <Tracing scene={scene}/>
         }
-        if scene.blocker() is some(bar) { <Shiver bar={bar} is_jolting={scene.is_jolting}/> }
+        if not is_clear and scene.blocker() is some(bar) { <Shiver bar={bar} is_jolting={scene.is_jolting}/> }
         if scene.knock() is some(square) {
           at = layout.middle(square.crossing)
           <circle class="knock" cx={at.x} cy={at.y + layout.offset(square.crossing.numbered, scene.pose).y} r="40"/>

@@ -51,6 +51,4 @@ svg { display: block; width: 100%; height: 100% }
   pointer-events: none;
 }
 
-@media (prefers-reduced-motion: no-preference) {
-  .strip, .tooth { transition: translate 140ms ease-out }
-}
+.strip, .tooth { transition: translate var(--slide-time) ease-out }

@@ -5,10 +5,10 @@
 .front:hover .handle { stroke: #ffe9ac }
 .front:focus-visible .stringing { stroke: #fff; stroke-width: 3 }
 
-.drawer.open { translate: 0 170px }
+.drawer { transition: translate calc(6 * var(--slide-time)) ease-in-out }
+.drawer.open { translate: 0 var(--drawer-travel) }
 
 @media (prefers-reduced-motion: no-preference) {
-  .drawer { transition: translate 900ms ease-in-out }
   .rattling { animation: rattle 160ms 2 }
 }
 

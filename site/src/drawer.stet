@@ -24,7 +24,7 @@ pub view Drawer(scene: Scene) {
       <Tray is_filled={bench.attempt.is_open}/>
       <Front/>
     </g>
-    <rect x={-case_reach + 12} width={2 * case_reach - 24} height="11" fill="#26140f"/>
+    <rect x={-case_reach + 12} width={2 * case_reach - 24} height="12" fill="#26140f"/>
   </g>
 }
 

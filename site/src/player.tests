@@ -17,7 +17,7 @@ pub fn report(tab: BrowserTab) -> Text { tab.texts(css(".report")).join("") }
 pub fn drawn_stops(tab: BrowserTab) -> Text {
   var stops = ""
   for bar in 0..bars.bar_count {
-    target = css(".box [data-bar='{bars.name(bar)}']:has(> .bar)")
+    target = css(".box [data-bar='{bars.name(bar)}']:has(.bar-end)")
     style = tab.attribute(target, "style") else panic("a bar has no place")
     for stop, distance in [-16, 0, 16] {
       // The browser leaves out a y of 0.

@@ -1,12 +1,18 @@
 // Says what just happened and what to make of it, and offers help.
 import icons { Icon }
 import ./bench
+import ./replay
 import ./scene { Scene }
 import ./words
 
 pub view Report(scene: Scene) {
   live lines: (Text, Text) = if bench.hint is some(way) {
     words.hint(way)
+  } else if replay.is_clear {
+    (
+      scene.latest.map(words.describe) else "Here is the box as you found it.",
+      "{replay.reel.title}, seen through the wood: {replay.position} of {replay.length}.",
+    )
   } else if scene.latest is some(outcome) {
     (words.describe(outcome), words.advise(outcome))
   } else {

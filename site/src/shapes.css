@@ -1,3 +1,1 @@
-@media (prefers-reduced-motion: no-preference) {
-  .sliding { transition: translate 140ms ease-out }
-}
+.sliding { transition: translate var(--slide-time) ease-out }

@@ -1,0 +1,13 @@
+.mechanism { animation: appear 1.5s }
+
+/* The notches are pale, as they are on the tracing sheet. */
+.cut { fill: #fff6df; stroke: #fff6df; stroke-linejoin: round }
+.pin { fill: #e0a92e; stroke: #5d3c0c; stroke-width: 1.3 }
+
+.hook { fill: #ff7a4d; stroke: #2a160c; transition: translate calc(6 * var(--slide-time)) ease-in-out }
+.hook.released { fill: #8fe3b4 }
+.hook.open { translate: 0 var(--drawer-travel) }
+
+@keyframes appear {
+  from { opacity: 0 }
+}

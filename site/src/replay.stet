@@ -1,0 +1,90 @@
+// Once the drawer is open, the wood turns clear and an attempt plays back.
+import ./attempt { Attempt, Deed }
+import ./bench
+import ./scene { Scene }
+
+pub table Reel | title: Str {
+  yours        | "Your attempt"
+  makers       | "The maker's way"
+}
+
+pub var reel = Reel.yours
+pub var is_playing = false
+var has_cleared = false
+
+// How many of the reel's entries have been shown. It's none until the replay has been touched.
+var shown: Int? = none
+
+live played = match @reel {
+  :yours => bench.attempt
+  :makers =>
+    Attempt.after(bench.puzzle, bench.puzzle.opening().map(move => Deed.push(move)) + [Deed.pull])
+}
+
+pub live length = @played.history.size
+pub live position = min(@shown else @length, @length)
+pub live is_clear = bench.attempt.is_open and @has_cleared
+
+// What the page draws, which is the box as it stands until the replay takes over.
+pub live scene = if @is_clear {
+  entry = @played.history[..@position].last()
+  Scene { pose: entry?.pose else @played.start, latest: entry?.outcome, is_jolting: jolt.running }
+} else {
+  bench.scene
+}
+
+task unveil {
+  restart on bench.design, bench.attempt.is_open
+
+  @reel = :yours
+  @is_playing = false
+  @has_cleared = false
+  @shown = none
+  if not bench.attempt.is_open { return }
+
+  await sleep(2s)
+  @has_cleared = true
+  await sleep(2s)
+  if @shown is none { play() }
+}
+
+task run {
+  run while @is_playing
+  restart on @reel
+
+  // A long attempt plays faster, so that most are over in about half a minute.
+  pace = Duration.from_ms((30_000 / max(@length, 1)).clamp(180, 700))
+  while @position < @length {
+    await sleep(pace)
+    @shown = @position + 1
+    jolt()
+  }
+
+  @is_playing = false
+}
+
+action jolt() {
+  restart if running
+
+  await sleep(400ms)
+}
+
+pub fn seek(to: Int) {
+  jolt.stop()
+  @has_cleared = true
+  @is_playing = false
+  @shown = to.clamp(0, @length)
+}
+
+pub fn play() {
+  seek(if @position == @length { 0 } else { @position })
+  @is_playing = true
+}
+
+pub fn pause() { @is_playing = false }
+
+pub fn choose(chosen: Reel) {
+  @reel = chosen
+  seek(0)
+  play()
+}

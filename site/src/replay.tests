@@ -1,0 +1,60 @@
+import test_tabs { BrowserTab, css, open_tab, wait }
+import ./player { drawn_stops, open_the_box, report }
+
+with test_tabs
+
+// The attempt is one knock, ten steps and a pull.
+fn opened_tab() -> BrowserTab {
+  tab = open_tab("/")
+  tab.click("Push bar F left")
+  expect tab.count(css(".mechanism")) == 0
+  open_the_box(tab)
+  tab
+}
+
+test "the wood clears, and the attempt plays back by itself, knocks and all" {
+  tab = opened_tab()
+  wait(4100ms)
+  expect tab.count(css(".mechanism")) == 1
+  expect report(tab) == "Here is the box as you found it."
+  wait(700ms)
+  expect report(tab) == "Bar F won't go left. Bar 3 trembles."
+  expect tab.attribute(css(".trembling:has(.bar-end)"), "data-name") == "3"
+  wait(700ms)
+  expect report(tab) == "Bar 6 slides down."
+  wait(10s)
+  expect tab.texts(css(".advice")) == ["Your attempt, seen through the wood: 12 of 12."]
+  expect tab.count(css(".drawer.open")) == 1 and tab.is_visible("Play")
+}
+
+test "the slider shows the bars as they were, and the replay doesn't take it back" {
+  set_time_limit(120s)
+  tab = opened_tab()
+  tab.type("Replay", "3")
+  wait(5s)
+  expect drawn_stops(tab) == "221012110222" and tab.count(css(".hook.released")) == 0
+  tab.type("Replay", "11")
+  expect drawn_stops(tab) == "222020002222" and tab.count(css(".hook.released")) == 1
+}
+
+test "the maker's way can be played, paused and taken up again" {
+  tab = opened_tab()
+  tab.click("The maker's way")
+  wait(800ms)
+  tab.click("Pause")
+  wait(10s)
+  expect report(tab) == "Bar 6 slides down."
+  tab.click("Play")
+  wait(800ms)
+  expect tab.texts(css(".advice")) == ["The maker's way, seen through the wood: 2 of 11."]
+}
+
+test "the clear box shows every tooth, and its real notches" {
+  tab = opened_tab()
+  wait(3s)
+  expect tab.count(css("[data-tooth] .pin")) == 11
+  expect tab.count(css("[data-tooth=F3] .cut")) == 5
+  for place in ["-53 169", "-37 169", "-21 169", "-21 185", "-21 201"] {
+    expect tab.count(css("[data-bar='3'] [transform='translate({place})'] > .cut")) == 1
+  }
+}

@@ -1,0 +1,1 @@
+input { flex: 1 1 10rem; width: auto }
