@@ -28,6 +28,12 @@ pub fn Outcome.trembler(self) -> Bar? {
   }
 }
 
+// The square where a tooth met wood.
+pub fn Outcome.knock(self) -> Square? {
+  :knocked(_, _, square) = self else return none
+  square
+}
+
 // An outcome, and where it left the bars.
 pub data Entry { outcome: Outcome, pose: Pose }
 
@@ -104,6 +110,10 @@ pub fn Attempt.steps(self) -> Int { @history.count(entry => entry.outcome is :sl
 
 pub fn Attempt.knocks(self) -> Int {
   @history.count(entry => entry.outcome.trembler() is not none)
+}
+
+pub fn Attempt.last_knock(self) -> Square? {
+  @history.last_where(entry => entry.outcome.knock() is not none)?.outcome.knock()
 }
 
 // The move that takes back the latest step that hasn't been taken back already.

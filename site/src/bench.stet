@@ -1,16 +1,25 @@
 // The box that's on the bench, and what the player has done to it.
+import router
+import storage
 import ./attempt { Attempt, Deed, Outcome }
 import ./bars { Crossing, Move, Square }
-import ./maker { Design }
+import ./maker { Design, Grade }
 import ./preferences
 import ./scene { Scene }
+import ./shelf { Guess, Shelf, Work }
 import ./sketch { Sketch }
 import ./solver
 
-pub var design = Design { grade: :apprentice, number: 1 }
-pub var puzzle = maker.build(@design)
+const first_design = Design { grade: :apprentice, number: 1 }
+
+live saved = storage.slot("shelf", Shelf {}, on.outside_change: catch_up())
+pub live works = @saved.value.works
+
+pub var design = linked_design() else @works.first()?.design else first_design
+pub live puzzle = maker.build(@design)
+
 pub var attempt = Attempt(@puzzle)
-pub var sketch = Sketch()
+pub var sketch = Sketch {}
 pub var close_up = bars.all_crossings[0]
 pub var hints_taken = 0
 
@@ -27,6 +36,10 @@ pub live scene = Scene {
   is_jolting: jolt.running,
 }
 
+fn linked_design() -> Design? { Design.from_code(try router.query("box")) }
+
+task resume { take_down(@design) }
+
 // The box shakes for as long as this runs.
 action jolt() {
   restart if running
@@ -39,13 +52,8 @@ pub fn act(deed: Deed) -> ignorable Outcome? {
   if outcome is :knocked(_, _, square) { @close_up = square.crossing }
   @hint = none
   jolt()
+  save()
   outcome
-}
-
-pub fn look_at(crossing: Crossing) { @close_up = crossing }
-
-pub fn pencil(square: Square) {
-  if not @attempt.is_open { @sketch.pencil(square) }
 }
 
 pub fn step_back() {
@@ -56,4 +64,60 @@ pub fn ask_for_hint() {
   if @hint is not none or @attempt.is_open { return }
   @hint = solver.shortest_way(@attempt.lock, @attempt.pose) else panic("every move can be undone")
   @hints_taken += 1
+  save()
+}
+
+pub fn look_at(crossing: Crossing) { @close_up = crossing }
+
+pub fn pencil(square: Square) {
+  if @attempt.is_open { return }
+  @sketch.pencil(square)
+  save()
+}
+
+// Puts a box on the bench as it was left. The address names it, so that it can be shared.
+pub fn take_down(chosen: Design) {
+  lay_out(@saved.value.work_on(chosen))
+  router.replace("?box={chosen.code()}")
+  save()
+}
+
+pub fn make_new(grade: Grade) {
+  take_down(@saved.value.unused(Design { grade, number: 1 + Random.below(maker.last_number) }))
+}
+
+pub fn start_over() {
+  lay_out(Work { design: @design })
+  save()
+}
+
+fn lay_out(work: Work) {
+  jolt.stop()
+  @design = work.design
+  @attempt = Attempt.after(@puzzle, work.deeds)
+  @sketch = Sketch { guesses: Map.of(work.guesses, guess => (guess.square, guess.mark)) }
+  @close_up = @attempt.last_knock()?.crossing else bars.all_crossings[0]
+  @hints_taken = work.hints_taken
+  @hint = none
+}
+
+fn work_so_far() -> Work {
+  Work {
+    design: @design,
+    deeds: @attempt.history.map(entry => entry.outcome.deed()),
+    guesses: @sketch.guesses.map((square, mark) => Guess { square, mark }),
+    hints_taken: @hints_taken,
+    is_opened: @attempt.is_open,
+  }
+}
+
+fn save() {
+  work = work_so_far()
+  @saved.change(it => it.put(work))
+}
+
+// Another tab has saved, and it may have the same box on its bench.
+fn catch_up() {
+  work = @works.first_where(it => it.design == @design) else return
+  if work != work_so_far() { lay_out(work) }
 }

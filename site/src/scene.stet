@@ -16,8 +16,4 @@ pub fn Scene.refused(self) -> Move? {
   }
 }
 
-// The square where a tooth has just met wood.
-pub fn Scene.knock(self) -> Square? {
-  :knocked(_, _, square) = (try @latest) else return none
-  square
-}
+pub fn Scene.knock(self) -> Square? { @latest?.knock() }

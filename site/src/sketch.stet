@@ -2,9 +2,7 @@
 import ./bars { Square }
 import ./lock { Lock, Mark }
 
-pub type Sketch { pub readonly guesses: Map<Square, Mark> = Map() }
-
-pub fn Sketch.new() -> Sketch { Sketch {} }
+pub data Sketch { guesses: Map<Square, Mark> = Map() }
 
 // Each touch of the pencil goes on from blank to notch, to wood, and to blank again.
 pub fn Sketch.pencil(edit self, square: Square) {

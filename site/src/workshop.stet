@@ -1,0 +1,69 @@
+// The dialog in which to order a new box, or go back to an old one.
+import widgets/dialog { Dialog }
+import ./bench
+import ./maker { Grade }
+import ./shelf { Work }
+
+view GradeButton(grade: Grade, on.choose) {
+  <button class="grade" aria-label="New {grade.name} box" on.click={on.choose()}>
+    <b>{grade.title}</b>
+    <small>"about {grade.steps} steps"</small>
+    <small>"{grade.teeth} teeth, {Int(grade.latches).with_noun("latch", "latches")}"</small>
+  </button>
+}
+
+fn progress(work: Work) -> Text {
+  if work.is_opened { "opened" } else if work.deeds.is_empty() { "untouched" } else { "begun" }
+}
+
+pub view Workshop(on.close) {
+  fn start_over() {
+    detail = "The bars go back to where they began, and your tracing is rubbed out."
+    if await dialog.confirm(
+      "Start this box over?",
+      detail: detail,
+      accept: "Start over",
+      is_destructive: true,
+    ) {
+      bench.start_over()
+      await on.close()
+    }
+  }
+
+  <Dialog aria-label="The workshop" on.close={on.close()}>
+    <h2>"Have a new box made"</h2>
+    <div class="grades">
+      for grade in Grade.all {
+        <GradeButton
+          grade={grade}
+          on.choose={
+            bench.make_new(grade)
+            on.close()
+          }
+        />
+      }
+    </div>
+    <h3>"Or take one down from the shelf"</h3>
+    <p class="muted">"It keeps your last {shelf.capacity} boxes, just as you left them."</p>
+    <ul>
+      for work in bench.works {
+        <li>
+          <button
+            class="ghost"
+            on.click={
+              bench.take_down(work.design)
+              on.close()
+            }
+          >
+            <span>{work.design.title()}</span>
+            <small class.success={work.is_opened}>{progress(work)}</small>
+          </button>
+        </li>
+      }
+    </ul>
+    <footer>
+      <button class="ghost" on.click={await start_over()}>"Start this box over"</button>
+      <button on.click={on.close()}>"Close"</button>
+    </footer>
+  </Dialog>
+}

@@ -1,0 +1,88 @@
+import test_tabs { BrowserTab, css, open_blank_tab, open_tab, wait }
+import ./player { open_the_box, report }
+
+with test_tabs
+
+fn title(tab: BrowserTab) -> Text { tab.texts(css("hgroup p")).join("") }
+
+fn tally(tab: BrowserTab) -> Text { tab.texts(css(".tally")).join("") }
+
+fn begun_tab() -> BrowserTab {
+  tab = open_tab("/")
+  for control in ["Push bar 6 down", "Push bar F left", "Top left: blank"] { tab.click(control) }
+  tab
+}
+
+fn is_as_begun(tab: BrowserTab) -> Bool {
+  tally(tab) == "1 step · 1 knock" and tab.is_visible("Top left: notch, suspected")
+}
+
+fn in_workshop(tab: BrowserTab, control: Str) {
+  tab.click("Another box")
+  tab.click(control)
+}
+
+test "a box waits on the shelf as it was left, through a reload too" {
+  tab = begun_tab()
+  tab.reload()
+  expect is_as_begun(tab)
+
+  in_workshop(tab, "New journeyman box")
+  made = title(tab)
+  expect made.starts_with("Journeyman") and tally(tab) == "0 steps · 0 knocks"
+  expect tab.count(css(".plan .pencil, .plan .ink")) == 0
+  tab.visit("/")
+  expect title(tab) == made
+
+  tab.click("Another box")
+  expect tab.texts(css("dialog li small")) == ["untouched", "begun"]
+  tab.click(css("dialog li:last-child button"))
+  expect is_as_begun(tab) and tab.address() == "/?box=apprentice-1"
+}
+
+test "a link names a box, and a damaged one gives the first" {
+  expect title(open_tab("/?box=master-")) == "Apprentice box No. 1"
+  expect title(open_tab("/?box=journeyman-12")) == "Journeyman box No. 12"
+}
+
+test "starting over asks first" {
+  tab = begun_tab()
+  in_workshop(tab, "Start this box over")
+  tab.click("Cancel")
+  tab.click("Close")
+  expect is_as_begun(tab)
+
+  in_workshop(tab, "Start this box over")
+  tab.click("Start over")
+  tab.reload()
+  expect tally(tab) == "0 steps · 0 knocks" and tab.count(css(".plan .pencil")) == 0
+}
+
+test "a new box that's made during the ending keeps its secrets" {
+  tab = open_tab("/")
+  open_the_box(tab)
+  wait(each(1s, 3s, 6s))
+  in_workshop(tab, "New apprentice box")
+  wait(10s)
+  expect tab.count(css(".mechanism")) == 0
+  expect report(tab) == "Twelve bars cross under the lid, and lock the drawer."
+}
+
+test "two tabs share one box, and leave each other's boxes alone" {
+  (first, second, other) = (open_tab("/"), open_tab("/"), open_tab("/?box=apprentice-2"))
+  first.click("Push bar 6 down")
+  other.click("Pull the drawer")
+  second.click("Push bar 1 up")
+  expect tally(first) == "2 steps · 0 knocks" and tally(second) == tally(first)
+  other.reload()
+  expect tally(other) == "0 steps · 1 knock"
+}
+
+test "the box can be played if the shelf is unreadable, or can't be saved" {
+  tab = open_blank_tab()
+  tab.store(:local, "shelf", "sawdust")
+  tab.visit("/")
+  tab.set_storage_full(true)
+  open_the_box(tab)
+  expect report(tab) == "The drawer slides open."
+}
