@@ -19,10 +19,6 @@ main {
   main.moving { --slide-time: 140ms }
 }
 
-header { grid-area: header; display: flex; gap: 0.5rem; align-items: start; justify-content: space-between }
-h1 { margin: 0; font-size: clamp(1.25rem, 2.1vw, 2.1rem); font-weight: 500; line-height: 1.15 }
-hgroup p { margin: 0.2rem 0 0; color: var(--brass); font-style: italic }
-
 .stage { grid-area: stage; position: sticky; top: 1.25rem; align-self: start }
 .desk { grid-area: desk; display: flex; flex-direction: column; gap: 0.75rem; min-width: 0 }
 

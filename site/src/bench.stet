@@ -9,6 +9,7 @@ import ./scene { Scene }
 import ./shelf { Guess, Shelf, Work }
 import ./sketch { Sketch }
 import ./solver
+import ./sound
 
 const first_design = Design { grade: :apprentice, number: 1 }
 
@@ -52,6 +53,7 @@ pub fn act(deed: Deed) -> ignorable Outcome? {
   if outcome is :knocked(_, _, square) { @close_up = square.crossing }
   @hint = none
   jolt()
+  sound.play(outcome)
   save()
   outcome
 }

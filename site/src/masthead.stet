@@ -1,0 +1,32 @@
+import icons { Icon }
+import ./bench
+import ./preferences
+import ./workshop { Workshop }
+
+pub view Masthead() {
+  var is_in_workshop = false
+
+  <header>
+    <hgroup>
+      <h1>"The Cabinetmaker's Last Box"</h1>
+      <p>{bench.design.title()}</p>
+    </hgroup>
+    <div class="row">
+      <IconButton
+        label="Sound"
+        aria-pressed={preferences.chosen.has_sound}
+        on.click={preferences.set_sound(not preferences.chosen.has_sound)}
+      >
+        <Icon name={if preferences.chosen.has_sound { icons.volume_2 } else { icons.volume_x }}/>
+      </IconButton>
+      <button class.primary={bench.attempt.is_open} on.click={@is_in_workshop = true}>
+        "Another box"
+      </button>
+    </div>
+  </header>
+  if @is_in_workshop { <Workshop on.close={@is_in_workshop = false}/> }
+}
+
+view IconButton(label: Str, children: view(), ...button) {
+  <button class="icon ghost" aria-label={label} data-tip={label} ...>children()</button>
+}

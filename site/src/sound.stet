@@ -1,0 +1,50 @@
+// The sounds of wood, made from a few tones that die away quickly.
+import browser
+import ./attempt { Outcome }
+import ./preferences
+
+// The times are in seconds.
+type Tone { pitch: F64, length: F64, volume: F64, delay: F64 = 0.0 }
+
+// Each bar has its own note, from a pentatonic scale.
+const pitches: [F64; 12] = [196.0, 220.0, 261.6, 293.7, 329.6, 392.0, 440.0, 523.3, 587.3, 659.3, 784.0, 880.0]
+
+// A struck bar also rings at 2.76 times its note, which is what makes it sound wooden.
+fn tap(pitch: F64, volume: F64, delay: F64 = 0.0) -> List<Tone> {
+  [
+    Tone { pitch, length: 0.13, volume, delay },
+    Tone { pitch: pitch * 2.76, length: 0.05, volume: volume / 2.0, delay },
+  ]
+}
+
+fn tones_for(outcome: Outcome) -> List<Tone> {
+  match outcome {
+    :slid(move) => tap(pitches[move.bar], 0.16)
+    :at_end(_) => tap(150.0, 0.14)
+    :knocked(_, bar, _) | :held(bar) =>
+      tap(115.0, 0.35) + [0.07, 0.14, 0.21].flat_map(delay => tap(pitches[bar], 0.04, delay: delay))
+    :opened =>
+      List.filled_by(5, i => Tone { pitch: pitches[7 + i], length: 1.4, volume: 0.09, delay: 0.13 * F64(i) })
+  }
+}
+
+// A browser allows sound only after a click or a key press, so this is made for the first sound.
+var audio: AudioContext? = none
+
+fn ring(context: AudioContext, tone: Tone) {
+  start = context.current_time + tone.delay
+  (source, level) = (OscillatorNode(context, frequency: tone.pitch), GainNode(context))
+  level.gain.set_value_at_time(tone.volume, start)
+  level.gain.exponential_ramp_to_value_at_time(0.001, start + tone.length)
+  source.connect(level)
+  level.connect(context.destination)
+  source.start(start)
+  source.stop(start + tone.length)
+}
+
+pub fn play(outcome: Outcome) {
+  if not preferences.chosen.has_sound { return }
+  if @audio is none and window.supports("AudioContext") { @audio = AudioContext() }
+  context = @audio else return
+  for tone in tones_for(outcome) { ring(context, tone) }
+}
