@@ -2,6 +2,7 @@ import widgets/dialog
 import widgets/tooltips { Tooltips }
 import ./bench
 import ./box_view { BoxView }
+import ./commands
 import ./letter { Letter }
 import ./masthead { Masthead }
 import ./replay
@@ -10,7 +11,7 @@ import ./report { Report, Tools }
 import ./sheet { Sheet, SheetOptions }
 
 view Page() {
-  <main class="dark" class.moving={replay.scene.is_jolting}>
+  <main class="dark" class.moving={replay.scene.is_jolting} on.keydown={commands.press(event)}>
     <Masthead/>
     <div class="stage"><BoxView scene={replay.scene} is_clear={replay.is_clear}/></div>
     <div class="desk">

@@ -1,10 +1,12 @@
 import icons { Icon }
 import ./bench
+import ./help { Help }
 import ./preferences
 import ./workshop { Workshop }
 
 pub view Masthead() {
   var is_in_workshop = false
+  var is_reading_help = false
 
   <header>
     <hgroup>
@@ -12,6 +14,9 @@ pub view Masthead() {
       <p>{bench.design.title()}</p>
     </hgroup>
     <div class="row">
+      <IconButton label="How it works" on.click={@is_reading_help = true}>
+        <Icon name={icons.circle_question_mark}/>
+      </IconButton>
       <IconButton
         label="Sound"
         aria-pressed={preferences.chosen.has_sound}
@@ -24,6 +29,7 @@ pub view Masthead() {
       </button>
     </div>
   </header>
+  if @is_reading_help { <Help on.close={@is_reading_help = false}/> }
   if @is_in_workshop { <Workshop on.close={@is_in_workshop = false}/> }
 }
 

@@ -1,0 +1,30 @@
+import test_tabs { css, open_tab }
+import ./player { first_puzzle, report }
+import ./words
+
+with test_tabs
+
+test "the box can be opened by the keyboard alone" {
+  tab = open_tab("/")
+  for move in first_puzzle().opening() {
+    tab.press(bars.name(move.bar).lower_ascii())
+    tab.press(words.direction(move))
+  }
+
+  tab.press("z")
+  expect report(tab) == "Bar F slides right."
+  tab.press("h")
+  expect report(tab) == "Try pushing bar F left."
+  tab.press("t")
+  expect tab.is_checked("Lay the tracing on the lid")
+  for key in ["left", "p", "z", "h", "right"] { tab.press(key) }
+  expect report(tab) == "The drawer slides open."
+}
+
+test "keys don't reach the box while the help is open" {
+  tab = open_tab("/")
+  tab.click("How it works")
+  tab.press("p")
+  tab.click("Back to the box")
+  expect tab.texts(css(".tally")) == ["0 steps · 0 knocks"]
+}

@@ -1,0 +1,8 @@
+dialog { width: 38rem; max-width: calc(100vw - 1.5rem) }
+h2 { outline: none }
+b { color: var(--brass) }
+
+.cutaways { display: grid; grid-template-columns: repeat(3, 1fr); gap: 1rem }
+figure { margin: 0; text-align: center }
+svg { width: 100%; max-width: 8.5rem; margin-inline: auto }
+figcaption { font-size: 0.9rem; line-height: 1.25 }
