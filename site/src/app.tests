@@ -4,6 +4,7 @@ import ./player { drawn_stops, first_puzzle, push, report }
 with test_tabs
 
 test "the maker's way frees the drawer, and no part of it does" {
+  set_time_limit(120s)
   tab = open_tab("/")
   for move in first_puzzle().opening() {
     tab.click("Pull the drawer")
@@ -18,6 +19,7 @@ test "the maker's way frees the drawer, and no part of it does" {
 
 // In the first box F holds the drawer, 3 holds F, E holds 3, and 6 holds E.
 test "a stuck bar stays put, and just its blocker trembles, for a moment" {
+  set_time_limit(120s)
   tab = open_tab("/")
   for (control, blocker, words) in [
     ("Pull the drawer", "F", "The drawer is held fast. Bar F trembles."),
@@ -36,6 +38,7 @@ test "a stuck bar stays put, and just its blocker trembles, for a moment" {
 }
 
 test "a free bar slides one step, stops at its end, and slides back" {
+  set_time_limit(120s)
   tab = open_tab("/")
   tab.click("Push bar 6 down")
   expect report(tab) == "Bar 6 slides down." and drawn_stops(tab) == "221012210222"

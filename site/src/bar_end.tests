@@ -1,5 +1,5 @@
-import test_tabs { BrowserTab, open_blank_tab, open_tab, wait }
-import ./player { drawn_stops, report }
+import test_tabs { BrowserTab, open_blank_tab, wait }
+import ./player { drawn_stops, open_quietly, report }
 
 with test_tabs
 
@@ -11,6 +11,14 @@ fn middle_of(tab: BrowserTab, control: Str) -> (F64, F64) {
 
 fn body() -> Text { test_tabs.css("body") }
 
+fn touch_tab() -> BrowserTab {
+  tab = open_blank_tab()
+  tab.add_touch_screen()
+  tab.visit("/")
+  tab.tap("Sound")
+  tab
+}
+
 fn drag_down(tab: BrowserTab, control: Str, distances: [F64]) {
   (x, y) = middle_of(tab, control)
   tab.point_at(body(), x, y)
@@ -21,7 +29,8 @@ fn drag_down(tab: BrowserTab, control: Str, distances: [F64]) {
 }
 
 test "a long drag moves a bar until a tooth stops it" {
-  tab = open_tab("/")
+  set_time_limit(120s)
+  tab = open_quietly("/")
   tab.click("Push bar 6 down")
   drag_down(tab, "Push bar 6 up", [-90.0])
   expect drawn_stops(tab) == "221012210221"
@@ -32,7 +41,8 @@ test "a long drag moves a bar until a tooth stops it" {
 }
 
 test "a short, shaky drag is one step, and letting go isn't another" {
-  tab = open_tab("/")
+  set_time_limit(120s)
+  tab = open_quietly("/")
   drag_down(tab, "Push bar 1 up", [-15.0, -12.0, -16.0, -11.0])
   expect drawn_stops(tab) == "221012110221"
   tab.click("Push bar 1 up")
@@ -40,15 +50,15 @@ test "a short, shaky drag is one step, and letting go isn't another" {
 }
 
 test "a drag there and back leaves the bar where it was" {
-  tab = open_tab("/")
+  set_time_limit(120s)
+  tab = open_quietly("/")
   drag_down(tab, "Push bar 1 up", [-44.0, 0.0])
   expect drawn_stops(tab) == "221012210221" and report(tab) == "Bar 1 slides down."
 }
 
 test "an interrupted touch lets go of the bar" {
-  tab = open_blank_tab()
-  tab.add_touch_screen()
-  tab.visit("/")
+  set_time_limit(120s)
+  tab = touch_tab()
   (x, y) = middle_of(tab, "Push bar 1 up")
   tab.finger_down(body(), x, y)
   tab.finger_move(body(), x, y - 22.0)
@@ -60,9 +70,8 @@ test "an interrupted touch lets go of the bar" {
 }
 
 test "the drawer can be tugged with a finger" {
-  tab = open_blank_tab()
-  tab.add_touch_screen()
-  tab.visit("/")
+  set_time_limit(120s)
+  tab = touch_tab()
   (x, y) = middle_of(tab, "Pull the drawer")
   tab.finger_down(body(), x, y)
   tab.finger_move(body(), x, y + 40.0)
@@ -71,7 +80,8 @@ test "the drawer can be tugged with a finger" {
 }
 
 test "the arrow keys move a bar along its own length only" {
-  tab = open_tab("/")
+  set_time_limit(120s)
+  tab = open_quietly("/")
   for key in ["up", "left", "up", "right"] { tab.press_in("Push bar 1 down", key) }
   expect drawn_stops(tab) == "221012010221"
   tab.press("enter")

@@ -36,10 +36,17 @@ pub view BoxView(scene: Scene, is_clear: Bool) {
           <Panel class="vellum" reach={layout.lid_reach - 16} rx="2"/>
           <Tracing scene={scene}/>
         }
-        if not is_clear and scene.blocker() is some(bar) { <Shiver bar={bar} is_jolting={scene.is_jolting}/> }
+        if not is_clear and scene.blocker() is some(bar) {
+          <Shiver bar={bar} is_jolting={scene.is_jolting}/>
+        }
         if scene.knock() is some(square) {
           at = layout.middle(square.crossing)
-          <circle class="knock" cx={at.x} cy={at.y + layout.offset(square.crossing.numbered, scene.pose).y} r="40"/>
+          <circle
+            class="knock"
+            cx={at.x}
+            cy={at.y + layout.offset(square.crossing.numbered, scene.pose).y}
+            r="40"
+          />
         }
       </g>
     </svg>

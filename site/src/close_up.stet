@@ -17,7 +17,9 @@ view SquareButton(square: Square, scene: Scene) {
     class="plain"
     class.knocked={scene.knock() == square}
     aria-label="{words.place(square)}: {@stroke.map(words.meaning) else "blank"}"
-    aria-current={if square.crossing.square_at(scene.pose) == square { "location" } else { "false" }}
+    aria-current={
+      if square.crossing.square_at(scene.pose) == square { "location" } else { "false" }
+    }
     disabled={@stroke?.medium == :ink or bench.attempt.is_open}
     on.click={bench.pencil(square)}
   >
@@ -40,6 +42,8 @@ pub view CloseUp(crossing: Crossing, scene: Scene) {
       <b>{name(crossing.numbered)}</b>
       for i, square in crossing.squares() key i { <SquareButton square={square} scene={scene}/> }
     </div>
-    <div class="tooth"><Swatch><ToothMark is_suspected={tracing.is_marked(crossing)}/></Swatch></div>
+    <div class="tooth">
+      <Swatch><ToothMark is_suspected={tracing.is_marked(crossing)}/></Swatch>
+    </div>
   </div>
 }

@@ -5,6 +5,7 @@ import ./words
 with test_tabs
 
 test "the box can be opened by the keyboard alone" {
+  set_time_limit(120s)
   tab = open_tab("/")
   for move in first_puzzle().opening() {
     tab.press(bars.name(move.bar).lower_ascii())
@@ -22,6 +23,7 @@ test "the box can be opened by the keyboard alone" {
 }
 
 test "keys don't reach the box while the help is open" {
+  set_time_limit(120s)
   tab = open_tab("/")
   tab.click("How it works")
   tab.press("p")

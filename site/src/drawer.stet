@@ -28,8 +28,8 @@ pub view Drawer(scene: Scene) {
   </g>
 }
 
-// The pull comes as soon as the handle is gripped, since a tug never ends in a click. A click that
-// does follow is the same pull again, which the attempt counts once.
+// The pull comes as soon as the handle is gripped, since a tug never ends in a click. A click with
+// no count had no grip before it, and comes from something like a screen reader.
 view Front() {
   <g
     class="front"
@@ -37,7 +37,7 @@ view Front() {
     aria-label="Pull the drawer"
     tabindex="0"
     on.pointerdown={if event.button == 0 { bench.act(:pull) }}
-    on.click={bench.act(:pull)}
+    on.click={if event.click_count == 0 { bench.act(:pull) }}
     on.keydown.enter={bench.act(:pull)}
     on.keydown.space.prevent={bench.act(:pull)}
   >
@@ -57,7 +57,9 @@ view Tray(is_filled: Bool) {
   <rect x={-grid_reach + 4} y="-166" width={2 * grid_reach - 8} height="180" fill="url(#maple)"/>
   <rect x={-grid_reach + 15} y="-166" width={2 * grid_reach - 30} height="170" fill="url(#velvet)"/>
   if is_filled {
-    <g transform="translate(-88 -68) scale(1.1)"><KeepsakeView keepsake={keepsake.inside(bench.design)}/></g>
+    <g transform="translate(-88 -68) scale(1.1)">
+      <KeepsakeView keepsake={keepsake.inside(bench.design)}/>
+    </g>
     <g transform="translate(92 -68) rotate(-7)">
       <rect x="-66" y="-39" width="140" height="90" opacity="0.4"/>
       <rect x="-70" y="-45" width="140" height="90" fill="#f3e7cb"/>

@@ -12,7 +12,15 @@ view Cutaway(column: Stop, row: Stop, children: view()) {
         <rect x="-60" y="-30" width="120" height="60" rx="4" fill="url(#maple)"/>
       </g>
       <g transform="translate(0 {(row - 1) * step})">
-        <rect x="-60" y="-30" width="120" height="60" rx="4" fill="url(#cherry)" transform="rotate(90)"/>
+        <rect
+          x="-60"
+          y="-30"
+          width="120"
+          height="60"
+          rx="4"
+          fill="url(#cherry)"
+          transform="rotate(90)"
+        />
         <path d="M-24-24h16v32h32v16h-48Z" fill="#fff6df"/>
       </g>
       <circle cx={(column - 1) * step} r="5" fill="#e0a92e" stroke="#5d3c0c"/>
@@ -24,7 +32,9 @@ view Cutaway(column: Stop, row: Stop, children: view()) {
 pub view Help(on.close) {
   <Dialog aria-label="How the box works" on.close={on.close()}>
     <h2 tabindex="-1" autofocus>"How the box works"</h2>
-    <p>"At some crossings, a brass tooth on the lettered bar rides in a notch cut in the numbered bar."</p>
+    <p>
+      "At some crossings, a brass tooth on the lettered bar rides in a notch cut in the numbered bar."
+    </p>
     <div class="cutaways">
       <Cutaway column={0} row={2}>"The pale bar can't go right, so the red one trembles."</Cutaway>
       <Cutaway column={0} row={0}>"Push the red bar up, and the notch lines up."</Cutaway>

@@ -1,10 +1,10 @@
-import test_tabs { css, open_tab }
-import ./player { open_the_box }
+import test_tabs { css }
+import ./player { open_quietly, open_the_box }
 
 with test_tabs
 
 test "the letter adds up the attempt, and the sheet crosses out wrong guesses only then" {
-  tab = open_tab("/")
+  tab = open_quietly("/")
   for control in [
     "Hint", "Hint", "Push bar 1 up", "Step back", "Pull the drawer", "Push bar F left",
   ] {
@@ -27,7 +27,7 @@ test "the letter adds up the attempt, and the sheet crosses out wrong guesses on
 }
 
 test "someone who made no guesses isn't marked on them" {
-  tab = open_tab("/")
+  tab = open_quietly("/")
   open_the_box(tab)
   expect tab.texts(css("dd")) == ["10", "10", "0", "0"]
 }

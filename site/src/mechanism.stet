@@ -19,7 +19,10 @@ view LatchView(latch: Latch, scene: Scene) {
   live y = layout.track(latch.bar)
 
   <g class="hook" class.released={latch.is_released(scene.pose)} class.open={scene.is_open()}>
-    <path transform="translate({@side * grid_reach} {@y}) scale({@side} 1)" d="M-3-34h9v15h26v10H-3Z"/>
+    <path
+      transform="translate({@side * grid_reach} {@y}) scale({@side} 1)"
+      d="M-3-34h9v15h26v10H-3Z"
+    />
   </g>
   <Carried bar={latch.bar} scene={scene}>
     <At point={Point { x: @side * (grid_reach + 24), y: @y }}><circle class="pin" r="6"/></At>

@@ -1,9 +1,18 @@
 // Steps and readings that the page tests share.
-import test_tabs { BrowserTab, css }
+import test_tabs { BrowserTab, css, open_blank_tab }
 import ./bars { Move }
 import ./maker { Design }
 import ./puzzle { Puzzle }
 import ./words
+
+// Only Chromium can make a sound, so most tests turn it off and run in the quicker simulated
+// browser.
+pub fn open_quietly(address: Str) -> BrowserTab {
+  tab = open_blank_tab()
+  tab.store(:local, "preferences", `{"has_sound":false}`)
+  tab.visit(address)
+  tab
+}
 
 pub fn first_puzzle() -> Puzzle { maker.build(Design { grade: :apprentice, number: 1 }) }
 

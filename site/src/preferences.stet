@@ -2,7 +2,12 @@
 import json { Json }
 import storage
 
-pub data Preferences { inks_what_is_felt: Bool = true, has_tracing_on_lid: Bool = false, has_sound: Bool = true }
+pub data Preferences {
+  inks_what_is_felt: Bool = true,
+  has_tracing_on_lid: Bool = false,
+  has_sound: Bool = true,
+}
+
 Preferences is Json
 
 live saved = storage.slot("preferences", Preferences {})

@@ -1,11 +1,11 @@
-import test_tabs { BrowserTab, css, open_tab, wait }
-import ./player { drawn_stops, open_the_box, report }
+import test_tabs { BrowserTab, css, wait }
+import ./player { drawn_stops, open_quietly, open_the_box, report }
 
 with test_tabs
 
 // The attempt is one knock, ten steps and a pull.
 fn opened_tab() -> BrowserTab {
-  tab = open_tab("/")
+  tab = open_quietly("/")
   tab.click("Push bar F left")
   expect tab.count(css(".mechanism")) == 0
   open_the_box(tab)

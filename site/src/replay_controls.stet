@@ -20,7 +20,9 @@ pub view ReplayControls() {
     />
     <div class="segmented" role="group" aria-label="What to replay">
       for reel in Reel.all {
-        <button aria-pressed={reel == replay.reel} on.click={replay.choose(reel)}>{reel.title}</button>
+        <button aria-pressed={reel == replay.reel} on.click={replay.choose(reel)}>
+          {reel.title}
+        </button>
       }
     </div>
   </div>

@@ -1,10 +1,11 @@
-import test_tabs { css, open_tab }
-import ./player { drawn_stops }
+import test_tabs { css }
+import ./player { drawn_stops, open_quietly }
 
 with test_tabs
 
 test "Step back undoes each step in turn, and the tally counts them all" {
-  tab = open_tab("/")
+  set_time_limit(120s)
+  tab = open_quietly("/")
   tab.click("Push bar F left")
   expect tab.is_disabled("Step back")
   for control in ["Push bar 6 down", "Push bar 1 up", "Step back"] { tab.click(control) }
@@ -15,7 +16,8 @@ test "Step back undoes each step in turn, and the tally counts them all" {
 }
 
 test "hints lead to the drawer, even after a wrong turn" {
-  tab = open_tab("/")
+  set_time_limit(120s)
+  tab = open_quietly("/")
   for control in ["Push bar 1 up", "Push bar 1 down"] { tab.click(control) }
   for left in reverse 1..=10 {
     tab.click("Hint")

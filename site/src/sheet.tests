@@ -1,4 +1,5 @@
-import test_tabs { BrowserTab, css, open_tab }
+import test_tabs { BrowserTab, css }
+import ./player { open_quietly }
 
 with test_tabs
 
@@ -13,7 +14,7 @@ fn has_mark(tab: BrowserTab, bar: Str, place: Str, kind: Str) -> Bool {
 }
 
 test "the sheet starts blank, and a knock inks the wood and the notch beside it" {
-  tab = open_tab("/")
+  tab = open_quietly("/")
   expect tab.count(css(".plan .ink")) == 0 and tab.count(css(".plan .suspected")) == 0
 
   tab.click("Push bar F left")
@@ -28,7 +29,7 @@ test "the sheet starts blank, and a knock inks the wood and the notch beside it"
 }
 
 test "the pencil goes from notch to wood to blank, on the chosen crossing only" {
-  tab = open_tab("/")
+  tab = open_quietly("/")
   tab.click(css("[data-crossing=B5]"))
   tab.click("Top left: blank")
   expect has_mark(tab, "5", "95 -127", ".pencil.notch")
@@ -43,7 +44,7 @@ test "the pencil goes from notch to wood to blank, on the chosen crossing only" 
 }
 
 test "ink goes over a wrong guess" {
-  tab = open_tab("/")
+  tab = open_quietly("/")
   tab.type("Crossing", "F3")
   tab.click("Bottom center: blank")
   tab.click("Push bar F left")
@@ -51,7 +52,7 @@ test "ink goes over a wrong guess" {
 }
 
 test "with the ink off, the player marks a knock by hand" {
-  tab = open_tab("/")
+  tab = open_quietly("/")
   tab.click("Ink what I've felt")
   tab.click("Push bar F left")
   expect squares(tab).is_empty()
@@ -61,7 +62,7 @@ test "with the ink off, the player marks a knock by hand" {
 }
 
 test "the tracing can be laid on the lid, and stays there after a reload" {
-  tab = open_tab("/")
+  tab = open_quietly("/")
   tab.click("Push bar F left")
   expect tab.count(css(".box .ink")) == 0
   tab.click("Lay the tracing on the lid")

@@ -7,7 +7,9 @@ import ./preferences
 type Tone { pitch: F64, length: F64, volume: F64, delay: F64 = 0.0 }
 
 // Each bar has its own note, from a pentatonic scale.
-const pitches: [F64; 12] = [196.0, 220.0, 261.6, 293.7, 329.6, 392.0, 440.0, 523.3, 587.3, 659.3, 784.0, 880.0]
+const pitches: [F64; 12] = [
+  196.0, 220.0, 261.6, 293.7, 329.6, 392.0, 440.0, 523.3, 587.3, 659.3, 784.0, 880.0,
+]
 
 // A struck bar also rings at 2.76 times its note, which is what makes it sound wooden.
 fn tap(pitch: F64, volume: F64, delay: F64 = 0.0) -> List<Tone> {
@@ -23,8 +25,12 @@ fn tones_for(outcome: Outcome) -> List<Tone> {
     :at_end(_) => tap(150.0, 0.14)
     :knocked(_, bar, _) | :held(bar) =>
       tap(115.0, 0.35) + [0.07, 0.14, 0.21].flat_map(delay => tap(pitches[bar], 0.04, delay: delay))
-    :opened =>
-      List.filled_by(5, i => Tone { pitch: pitches[7 + i], length: 1.4, volume: 0.09, delay: 0.13 * F64(i) })
+    :opened => List.filled_by(5, i => Tone {
+      pitch: pitches[7 + i],
+      length: 1.4,
+      volume: 0.09,
+      delay: 0.13 * F64(i),
+    })
   }
 }
 
@@ -42,9 +48,17 @@ fn ring(context: AudioContext, tone: Tone) {
   source.stop(start + tone.length)
 }
 
+// A finger's press doesn't count as a click, so a context that was made for one starts out asleep.
+action wake(context: AudioContext) {
+  restart if running
+
+  await context.resume()
+}
+
 pub fn play(outcome: Outcome) {
   if not preferences.chosen.has_sound { return }
   if @audio is none and window.supports("AudioContext") { @audio = AudioContext() }
   context = @audio else return
+  if context.state == :suspended { wake(context) }
   for tone in tones_for(outcome) { ring(context, tone) }
 }

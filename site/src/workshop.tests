@@ -1,5 +1,5 @@
-import test_tabs { BrowserTab, css, open_blank_tab, open_tab, wait }
-import ./player { open_the_box, report }
+import test_tabs { BrowserTab, css, open_blank_tab, wait }
+import ./player { open_quietly, open_the_box, report }
 
 with test_tabs
 
@@ -8,7 +8,7 @@ fn title(tab: BrowserTab) -> Text { tab.texts(css("hgroup p")).join("") }
 fn tally(tab: BrowserTab) -> Text { tab.texts(css(".tally")).join("") }
 
 fn begun_tab() -> BrowserTab {
-  tab = open_tab("/")
+  tab = open_quietly("/")
   for control in ["Push bar 6 down", "Push bar F left", "Top left: blank"] { tab.click(control) }
   tab
 }
@@ -41,8 +41,8 @@ test "a box waits on the shelf as it was left, through a reload too" {
 }
 
 test "a link names a box, and a damaged one gives the first" {
-  expect title(open_tab("/?box=master-")) == "Apprentice box No. 1"
-  expect title(open_tab("/?box=journeyman-12")) == "Journeyman box No. 12"
+  expect title(open_quietly("/?box=master-")) == "Apprentice box No. 1"
+  expect title(open_quietly("/?box=journeyman-12")) == "Journeyman box No. 12"
 }
 
 test "starting over asks first" {
@@ -59,7 +59,7 @@ test "starting over asks first" {
 }
 
 test "a new box that's made during the ending keeps its secrets" {
-  tab = open_tab("/")
+  tab = open_quietly("/")
   open_the_box(tab)
   wait(each(1s, 3s, 6s))
   in_workshop(tab, "New apprentice box")
@@ -69,7 +69,8 @@ test "a new box that's made during the ending keeps its secrets" {
 }
 
 test "two tabs share one box, and leave each other's boxes alone" {
-  (first, second, other) = (open_tab("/"), open_tab("/"), open_tab("/?box=apprentice-2"))
+  (first, second) = (open_quietly("/"), open_quietly("/"))
+  other = open_quietly("/?box=apprentice-2")
   first.click("Push bar 6 down")
   other.click("Pull the drawer")
   second.click("Push bar 1 up")
