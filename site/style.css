@@ -20,6 +20,17 @@ body {
   background: radial-gradient(ellipse 85% 95% at 30% 38%, #2c473c, #172822 60%, #0e1815) #0e1815;
 }
 
+main {
+  --background: #14231e;
+  --popover: #182923;
+  --secondary: #31493f;
+  --accent: #3c574b;
+  --foreground: var(--cream);
+  --muted-foreground: #d0d2bf;
+}
+
+dialog:not(.confirm) { width: 37rem; max-width: calc(100vw - 1.5rem) }
+
 .paper {
   --ring: #2f5d80;
   color: #3d2a16;

@@ -1,5 +1,5 @@
 import test_tabs { css, open_tab, wait }
-import ./player { drawn_stops, first_puzzle, push, report }
+import ./player { drawn_stops, first_puzzle, open_quietly, push, report }
 
 with test_tabs
 
@@ -46,4 +46,14 @@ test "a free bar slides one step, stops at its end, and slides back" {
   expect report(tab) == "Bar 6 is as far down as it goes." and tab.count(css(".trembling")) == 0
   tab.click("Push bar 6 up")
   expect drawn_stops(tab) == "221012210221"
+}
+
+test "the page fits a small phone, before and after the drawer opens" {
+  set_time_limit(120s)
+  tab = open_quietly("/")
+  tab.resize(340, 700)
+  expect not tab.overflows_horizontally(css("html"))
+  player.open_the_box(tab)
+  wait(3s)
+  expect not tab.overflows_horizontally(css("html"))
 }

@@ -1,4 +1,3 @@
-dialog { width: 38rem; max-width: calc(100vw - 1.5rem) }
 h2 { outline: none }
 b { color: var(--brass) }
 

@@ -13,6 +13,7 @@ import ./words
 
 const label_margin = -261
 
+// A pointer chooses a crossing here, and a keyboard chooses one with the picker.
 view Plan(scene: Scene) {
   <svg class="plan" viewBox="-276 -276 528 522" role="img" aria-label="A plan of the lid">
     for bar in 0..bar_count {
@@ -29,6 +30,7 @@ view Plan(scene: Scene) {
       <At point={layout.middle(crossing)}>
         <Panel
           class="crossing"
+          role="presentation"
           class.chosen={crossing == bench.close_up}
           data-crossing={crossing.name()}
           reach={layout.bar_spacing / 2}

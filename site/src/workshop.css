@@ -1,4 +1,4 @@
-.grades { display: grid; grid-template-columns: repeat(auto-fit, minmax(8rem, 1fr)); gap: 0.5rem }
+.grades { display: grid; grid-template-columns: repeat(auto-fit, minmax(9.5rem, 1fr)); gap: 0.5rem }
 .grade { flex-direction: column; gap: 0; height: auto; padding: 0.9rem 0.4rem }
 .grade b { margin-bottom: 0.25rem; font-size: 1.15rem; color: var(--brass) }
 
