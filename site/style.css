@@ -33,6 +33,7 @@ dialog:not(.confirm) { width: 37rem; max-width: calc(100vw - 1.5rem) }
 
 .paper {
   --ring: #2f5d80;
+  --muted-foreground: #2f5d80;
   color: #3d2a16;
   color-scheme: light;
   border-radius: 3px;

@@ -5,7 +5,7 @@ main {
   grid-template:
     "stage header" auto
     "stage desk" 1fr
-    / minmax(0, max(24rem, calc((100dvh - 3rem) * 0.89))) minmax(26rem, max(38rem, 72dvh));
+    / minmax(0, max(24rem, calc((100dvh - 3rem) * 0.89))) min(45vw, max(41rem, 72dvh));
   gap: 0.75rem 2.25rem;
   justify-content: center;
   padding: 1.25rem 1.5rem;

@@ -16,7 +16,7 @@ pub table note(keepsake: Keepsake) -> Str {
   :wren     => "She sang at my window all the winter that I made this. You listen as well as she did."
   :top      => "This is the first thing I ever turned. It wobbles. Keep it, and be kind to your own."
   :acorn    => "I've used up a good many trees. Plant a real one for me, and we'll call it even."
-  :door_key => "It's the key to the workshop. I said that this was my last box, and not the last."
+  :door_key => "It's the key to the workshop. This was my last box. The next one is yours to make."
 }
 
 table outline(keepsake: Keepsake) -> Str {

@@ -4,9 +4,11 @@
 .cut { fill: #fff6df; stroke: #fff6df; stroke-linejoin: round }
 .pin { fill: #e0a92e; stroke: #5d3c0c; stroke-width: 1.3 }
 
-.hook { fill: #ff7a4d; stroke: #2a160c; transition: translate calc(6 * var(--slide-time)) ease-in-out }
+.drawer-walls { fill: none; stroke: #a9c8ff77; stroke-width: 3 }
+.hook { fill: #ff7a4d; stroke: #2a160c }
+.hook, .drawer-walls { transition: translate calc(6 * var(--slide-time)) ease-in-out }
 .hook.released { fill: #8fe3b4 }
-.hook.open { translate: 0 var(--drawer-travel) }
+.open { translate: 0 var(--drawer-travel) }
 
 @keyframes appear {
   from { opacity: 0 }

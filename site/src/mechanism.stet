@@ -31,6 +31,11 @@ view LatchView(latch: Latch, scene: Scene) {
 
 pub view Mechanism(lock: Lock, scene: Scene) {
   <g class="mechanism">
+    <path
+      class="drawer-walls"
+      class.open={scene.is_open()}
+      d="M{-grid_reach} {layout.case_reach}V{-grid_reach - 14}H{grid_reach}V{layout.case_reach}"
+    />
     for i, tooth in lock.teeth key i {
       <g data-tooth={tooth.crossing.name()}>
         <Carried bar={tooth.crossing.numbered} scene={scene}><Notches tooth={tooth}/></Carried>
