@@ -53,6 +53,8 @@ pub type Attempt {
   }
 
 pub fn Attempt.new(puzzle: Puzzle) -> Attempt {
+  claim result.lock == puzzle.lock and result.pose == puzzle.start() and not result.is_open
+
   Attempt { lock: puzzle.lock, start: puzzle.start(), pose: puzzle.start() }
 }
 
@@ -71,8 +73,11 @@ pub fn Attempt.act(edit self, deed: Deed) -> Outcome? {
     is_true_blocker(@lock, old @pose, deed, bar)
   }
 
-  claim if result is some(:slid(move)) {
-    deed == :push(move) and @lock.push(old @pose, move) == :slides(@pose)
+  // Whatever the lock allows does happen, and nothing else.
+  claim identical(@lock, old @lock)
+  claim @is_open == (old @is_open or (deed == :pull and @lock.is_free(@pose)))
+  claim if not old @is_open and deed is :push(move) and @lock.push(old @pose, move) is :slides(to) {
+    @pose == to and result == :slid(move)
   } else {
     @pose == old @pose
   }
