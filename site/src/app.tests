@@ -57,3 +57,18 @@ test "the page fits a small phone, before and after the drawer opens" {
   wait(3s)
   expect not tab.overflows_horizontally(css("html"))
 }
+
+test "the lid shows the blocker's whole length, and rings the crossing" {
+  tab = open_quietly("/")
+  tab.click("Push bar 3 down")
+  expect tab.attribute(css(".shiver > g"), "transform")?.trim() == "translate(0 111)"
+  expect tab.count(css(".knock[cx='-37'][cy='95']")) == 1
+}
+
+test "no run of clicks and reloads breaks the page" {
+  set_time_limit(120s)
+  tab = open_quietly("/")
+  if each(false, true) { player.open_the_box(tab) }
+  tab.run_random_steps(60)
+  expect tab.count(css(".box .bar-end")) == 24
+}

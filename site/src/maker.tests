@@ -25,3 +25,13 @@ test "a design's code reads back" (design: Design) {
 test "a damaged code is refused" {
   expect Design.from_code(each("", "master", "master-0", "master-100000", "oak-1")) is none
 }
+
+// Links and saved games name only a design, so they rely on the maker never changing its mind.
+test "the first box of each grade is the one that it has always been" {
+  openings = Grade.all.map(grade => build(Design { grade, number: 1 }).opening())
+  expect openings.map(moves => moves.map(move => Text(bars.name(move.bar))).join("")) == [
+    "612E1C33FF",
+    "AF1B33D6D242C16C4EBE",
+    "46EE525233DDF13AF3ABCE61E45B52426C",
+  ]
+}

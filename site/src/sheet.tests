@@ -70,3 +70,18 @@ test "the tracing can be laid on the lid, and stays there after a reload" {
   tab.reload()
   expect tab.count(css(".box .tracing")) == 1
 }
+
+test "the tooth is drawn in the square that it's in, on the plan and in the close-up" {
+  set_time_limit(120s)
+  tab = open_quietly("/")
+  tab.set_reduced_motion(true)
+  tab.click("Push bar F left")
+  for (tooth, notch, wood) in [
+    (".plan .suspected", ".plan .notch", ".plan .wood"),
+    (".close-up circle", ".close-up .notch", ".close-up .wood"),
+  ] {
+    place = tab.bounding_box(css(tooth))
+    expect place.overlaps(tab.bounding_box(css(notch)))
+    expect not place.overlaps(tab.bounding_box(css(wood)))
+  }
+}
