@@ -58,3 +58,21 @@ test "the clear box shows every tooth, and its real notches" {
     expect tab.count(css("[data-bar='3'] [transform='translate({place})'] > .cut")) == 1
   }
 }
+
+test "teeth and latch pins ride on their lettered bars" {
+  tab = opened_tab()
+  wait(3s)
+  expect tab.count(css("[data-bar=F] [transform='translate(-37 185)'] > .pin")) == 1
+  expect tab.count(css("[data-bar=F] [transform='translate(-246 185)'] > .pin")) == 1
+}
+
+test "a second opening replays the player's own attempt, whichever reel was left on" {
+  tab = opened_tab()
+  for control in ["The maker's way", "Another box", "Start this box over", "Start over"] {
+    tab.click(control)
+  }
+
+  open_the_box(tab)
+  wait(4100ms)
+  expect tab.texts(css(".advice")) == ["Your attempt, seen through the wood: 0 of 11."]
+}

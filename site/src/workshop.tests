@@ -87,3 +87,13 @@ test "the box can be played if the shelf is unreadable, or can't be saved" {
   open_the_box(tab)
   expect report(tab) == "The drawer slides open."
 }
+
+test "an opened box keeps its figures through a reload" {
+  tab = begun_tab()
+  for control in ["Hint", "Step back"] { tab.click(control) }
+  open_the_box(tab)
+  tab.reload()
+  expect tab.texts(css("dd")) == ["12", "10", "1", "1", "1 of 1"]
+  tab.click("Another box")
+  expect tab.texts(css("dialog li small")) == ["opened"]
+}
