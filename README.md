@@ -22,7 +22,7 @@ These are proved, for every box and every run of pushes.
 
 | Rule | In site/src |
 |-|-|
-| A move takes one bar one whole step, and moves no other. A drag is a run of such moves. | lock.stet, attempt.stet |
+| A move takes one bar one whole step, and moves no other. | lock.stet, attempt.stet |
 | Bars never pass through one another: every tooth is always in a notch. Nothing but a tooth or its last stop ever stops a bar while the box is shut. | lock.stet, attempt.stet |
 | Each box is built backward from its open state, and the maker's way frees its drawer. | puzzle.stet |
 | Every move can be reversed, so none can jam the box. Opening the drawer ends the attempt. | lock.stet, puzzle.stet |
