@@ -1,5 +1,5 @@
 // One person's try at one box: where the bars are now, and everything that has happened to them.
-import ./bars { Bar, Crossing, Move, Pose, Square }
+import ./bars { Bar, Crossing, Move, Pose, Square, shifted }
 import ./lock { Lock, Mark, blocks }
 import ./puzzle { Puzzle }
 
@@ -66,11 +66,33 @@ spec fn is_true_blocker(lock: Lock, pose: Pose, deed: Deed, bar: Bar) -> Bool {
   }
 }
 
+// The entry tells the truth about a deed that was done with the bars at `from`.
+pub spec fn is_true_entry(lock: Lock, from: Pose, entry: Entry) -> Bool {
+  match entry.outcome {
+    :slid(move) => shifted(from, move) == entry.pose and lock.fits(entry.pose)
+    :knocked(move, bar, square) => entry.pose == from and blocks(lock, from, move, bar, square)
+    :at_end(move) => entry.pose == from and from[move.bar] == 1 + move.way.sign
+    :held(bar) => entry.pose == from and is_true_blocker(lock, from, :pull, bar)
+    :opened => entry.pose == from and lock.is_free(from)
+  }
+}
+
 // Returns none once the drawer is open, since the attempt is over.
 pub fn Attempt.act(edit self, deed: Deed) -> Outcome? {
   claim (result is none) == old @is_open
+
+  // The answer is to this very deed, and it's true.
+  claim if result is some(outcome) {
+    outcome.deed() == deed and is_true_entry(@lock, old @pose, Entry { outcome, pose: @pose })
+  }
+
+  // The bar that trembles is a true blocker, and one does tremble whenever there's a blocker.
   claim if result is some(outcome) and outcome.trembler() is some(bar) {
     is_true_blocker(@lock, old @pose, deed, bar)
+  }
+
+  claim if result is some(outcome) and outcome.trembler() is none {
+    every bar: Bar { not is_true_blocker(@lock, old @pose, deed, bar) }
   }
 
   // Whatever the lock allows does happen, and nothing else.
