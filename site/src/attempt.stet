@@ -51,9 +51,21 @@ pub type Attempt {
   claim every entry in @history {
     if entry.outcome is :knocked(_, _, square) { @lock.mark_at(square) == :wood }
   }
+  // The history is a true account with no gaps, from the start to where the bars are now.
+  claim every i, entry in @history { is_true_entry(@lock, pose_after(@start, @history, i), entry) }
+  claim @pose == pose_after(@start, @history, @history.size)
+  // The drawer opens at the end of it, or not at all.
+  claim @is_open == (@history.last()?.outcome == :opened)
+  claim every i in 1..@history.size { @history[i - 1].outcome != :opened }
+
+// Where the bars were after this many entries.
+pub spec fn pose_after(start: Pose, history: [Entry], count: Int) -> Pose {
+  if count <= 0 { start } else { history[count - 1].pose }
+}
 
 pub fn Attempt.new(puzzle: Puzzle) -> Attempt {
   claim result.lock == puzzle.lock and result.pose == puzzle.start() and not result.is_open
+  claim result.history.is_empty()
 
   Attempt { lock: puzzle.lock, start: puzzle.start(), pose: puzzle.start() }
 }
@@ -75,6 +87,10 @@ pub spec fn is_true_entry(lock: Lock, from: Pose, entry: Entry) -> Bool {
     :held(bar) => entry.pose == from and is_true_blocker(lock, from, :pull, bar)
     :opened => entry.pose == from and lock.is_free(from)
   }
+}
+
+spec fn is_leaning(history: [Entry], outcome: Outcome) -> Bool {
+  outcome is not :slid(_) and history.last()?.outcome == outcome
 }
 
 // Returns none once the drawer is open, since the attempt is over.
@@ -102,6 +118,14 @@ pub fn Attempt.act(edit self, deed: Deed) -> Outcome? {
     @pose == to and result == :slid(move)
   } else {
     @pose == old @pose
+  }
+
+  // The history gains this deed, unless it repeats the refusal just before. It never loses one.
+  claim @start == old @start
+  claim if result is some(outcome) and not is_leaning(old @history, outcome) {
+    @history == old @history + [Entry { outcome, pose: @pose }]
+  } else {
+    @history == old @history
   }
 
   if @is_open { return none }

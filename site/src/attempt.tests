@@ -49,3 +49,10 @@ test "nothing is known of a crossing until a knock shows that it has a tooth" {
   expect felt.get(square(0, 1)) == :wood
   expect felt.get(square(1, 1)) == :notch and felt.get(square(1, 2)) == :notch
 }
+
+test "the history keeps a deed that's done again later, and only merges leaning" {
+  (knock, up, down) = (Deed.push(a_left), Deed.push(one_up), Deed.push(one_up.reversed()))
+  attempt = after([knock, knock, up, down, knock, up, :pull, :pull])
+  expect attempt.history.map(entry => entry.outcome.deed()) == [knock, up, down, knock, up, :pull]
+  expect attempt.history.map(entry => Int(entry.pose[6])) == [2, 1, 2, 2, 1, 1]
+}
