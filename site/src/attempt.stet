@@ -1,7 +1,7 @@
 // One person's try at one box: where the bars are now, and everything that has happened to them.
 import ./bars { Bar, Crossing, Move, Pose, Square, shifted }
 import ./lock { Lock, Mark, blocks }
-import ./puzzle { Puzzle }
+import ./puzzle { Puzzle, opens }
 
 // What the player does.
 pub type Deed = push(Move) | pull
@@ -71,7 +71,7 @@ pub fn Attempt.new(puzzle: Puzzle) -> Attempt {
 }
 
 // The bar stands in the way of the deed, with a tooth, its wood or its latch.
-spec fn is_true_blocker(lock: Lock, pose: Pose, deed: Deed, bar: Bar) -> Bool {
+pub spec fn is_true_blocker(lock: Lock, pose: Pose, deed: Deed, bar: Bar) -> Bool {
   match deed {
     :push(move) => any square: Square { blocks(lock, pose, move, bar, square) }
     :pull => any latch in lock.latches { latch.bar == bar and not latch.is_released(pose) }
@@ -154,6 +154,23 @@ fn Attempt.answer(self, deed: Deed) -> Entry {
 pub fn Attempt.after(puzzle: Puzzle, deeds: [Deed]) -> Attempt {
   var attempt = Attempt(puzzle)
   for deed in deeds { _ = attempt.act(deed) }
+  attempt
+}
+
+// The attempt that the maker would have made.
+pub fn Attempt.by_the_maker(puzzle: Puzzle) -> Attempt {
+  claim result.lock == puzzle.lock and result.start == puzzle.start() and result.is_open
+
+  var attempt = Attempt(puzzle)
+  way = puzzle.opening()
+  for i, move in way {
+    invariant attempt.lock == puzzle.lock and attempt.start == puzzle.start()
+    invariant not attempt.is_open and opens(puzzle.lock, attempt.pose, way[i..])
+
+    _ = attempt.act(:push(move))
+  }
+
+  _ = attempt.act(:pull)
   attempt
 }
 

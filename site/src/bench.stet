@@ -36,11 +36,7 @@ pub live mistakes: List<Square> = if @attempt.is_open {
   []
 }
 
-pub live scene = Scene {
-  pose: @attempt.pose,
-  latest: @attempt.history.last()?.outcome,
-  is_jolting: jolt.running,
-}
+pub live scene = Scene.after(@attempt, @attempt.history.size, jolt.running)
 
 fn linked_design() -> Design? { Design.from_code(try router.query("box")) }
 

@@ -1,5 +1,5 @@
 // Once the drawer is open, the wood turns clear and an attempt plays back.
-import ./attempt { Attempt, Deed }
+import ./attempt { Attempt }
 import ./bench
 import ./scene { Scene }
 
@@ -17,8 +17,7 @@ var shown: Int? = none
 
 live played = match @reel {
   :yours => bench.attempt
-  :makers =>
-    Attempt.after(bench.puzzle, bench.puzzle.opening().map(move => Deed.push(move)) + [Deed.pull])
+  :makers => Attempt.by_the_maker(bench.puzzle)
 }
 
 pub live length = @played.history.size
@@ -26,12 +25,7 @@ pub live position = min(@shown else @length, @length)
 pub live is_clear = bench.attempt.is_open and @has_cleared
 
 // What the page draws, which is the box as it stands until the replay takes over.
-pub live scene = if @is_clear {
-  entry = @played.history[..@position].last()
-  Scene { pose: entry?.pose else @played.start, latest: entry?.outcome, is_jolting: jolt.running }
-} else {
-  bench.scene
-}
+pub live scene = if @is_clear { Scene.after(@played, @position, jolt.running) } else { bench.scene }
 
 task unveil {
   restart on bench.design, bench.attempt.is_open
