@@ -184,10 +184,35 @@ pub fn Attempt.last_knock(self) -> Square? {
   @history.last_where(entry => entry.outcome.knock() is not none)?.outcome.knock()
 }
 
+// The poses that the bars have come by, the latest last, without those that they've backed out of.
+spec fn trail(start: Pose, history: [Entry]) -> [Pose] {
+  claim result.size > 0 and result[0] == start
+
+  entry = history.last() else return [start]
+  earlier = trail(start, history[..history.size - 1])
+  if entry.outcome is not :slid(_) { return earlier }
+  is_backing_out = earlier.size > 1 and earlier[earlier.size - 2] == entry.pose
+  if is_backing_out { earlier[..earlier.size - 1] } else { earlier + [entry.pose] }
+}
+
 // The move that takes back the latest step that hasn't been taken back already.
 pub fn Attempt.step_back(self) -> Move? {
+  // It always slides, to the pose before this one on the trail. It only runs out at the start.
+  spec poses = trail(@start, @history)
+  claim match result {
+    some(move) => poses.size > 1 and @lock.push(@pose, move) == :slides(poses[poses.size - 2])
+    none => poses.size == 1 and @pose == @start
+  }
+
   var way_back = List<Move>()
-  for entry in @history {
+  for at, entry in @history {
+    spec so_far = trail(@start, @history[..at])
+
+    invariant so_far.size == way_back.size + 1
+    invariant so_far[way_back.size] == pose_after(@start, @history, at)
+    invariant every pose in so_far { @lock.fits(pose) }
+    invariant every i, back in way_back { shifted(so_far[i + 1], back) == so_far[i] }
+
     :slid(move) = entry.outcome else continue
     if way_back.last() == move { _ = way_back.pop() } else { way_back.push(move.reversed()) }
   }
