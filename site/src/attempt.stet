@@ -57,6 +57,11 @@ pub type Attempt {
   // The drawer opens at the end of it, or not at all.
   claim @is_open == (@history.last()?.outcome == :opened)
   claim every i in 1..@history.size { @history[i - 1].outcome != :opened }
+  // Doing its deeds again would give the same entries, and merge none. Saved games rely on this.
+  claim every i, entry in @history {
+    entry == answer(@lock, pose_after(@start, @history, i), entry.outcome.deed())
+  }
+  claim every i in 1..@history.size { @history[i - 1] != @history[i] }
 
 // Where the bars were after this many entries.
 pub spec fn pose_after(start: Pose, history: [Entry], count: Int) -> Pose {
@@ -129,7 +134,7 @@ pub fn Attempt.act(edit self, deed: Deed) -> Outcome? {
   }
 
   if @is_open { return none }
-  entry = @answer(deed)
+  entry = answer(@lock, @pose, deed)
   @pose = entry.pose
   @is_open = entry.outcome == :opened
 
@@ -138,33 +143,54 @@ pub fn Attempt.act(edit self, deed: Deed) -> Outcome? {
   entry.outcome
 }
 
-fn Attempt.answer(self, deed: Deed) -> Entry {
+fn answer(lock: Lock, pose: Pose, deed: Deed) -> Entry {
   :push(move) = deed else {
-    bar = @lock.holder(@pose) else return Entry { outcome: :opened, pose: @pose }
-    return Entry { outcome: :held(bar), pose: @pose }
+    bar = lock.holder(pose) else return Entry { outcome: :opened, pose }
+    return Entry { outcome: :held(bar), pose }
   }
 
-  match @lock.push(@pose, move) {
+  match lock.push(pose, move) {
     :slides(next) => Entry { outcome: :slid(move), pose: next }
-    :knocks(bar, square) => Entry { outcome: :knocked(move, bar, square), pose: @pose }
-    :at_end => Entry { outcome: :at_end(move), pose: @pose }
+    :knocks(bar, square) => Entry { outcome: :knocked(move, bar, square), pose }
+    :at_end => Entry { outcome: :at_end(move), pose }
   }
 }
 
+pub fn Attempt.deeds(self) -> List<Deed> { @history.map(entry => entry.outcome.deed()) }
+
+pub spec fn Attempt.is_at(self, puzzle: Puzzle) -> Bool {
+  @lock == puzzle.lock and @start == puzzle.start()
+}
+
 pub fn Attempt.after(puzzle: Puzzle, deeds: [Deed]) -> Attempt {
+  claim result.is_at(puzzle)
+
+  // An attempt's deeds bring back all of it.
+  claim every saved: Attempt {
+    if saved.is_at(puzzle) and saved.deeds() == deeds { result == saved }
+  }
+
   var attempt = Attempt(puzzle)
-  for deed in deeds { _ = attempt.act(deed) }
+  for at, deed in deeds {
+    invariant attempt.is_at(puzzle)
+    invariant every saved: Attempt {
+      if saved.is_at(puzzle) and saved.deeds() == deeds { attempt.history == saved.history[..at] }
+    }
+
+    _ = attempt.act(deed)
+  }
+
   attempt
 }
 
 // The attempt that the maker would have made.
 pub fn Attempt.by_the_maker(puzzle: Puzzle) -> Attempt {
-  claim result.lock == puzzle.lock and result.start == puzzle.start() and result.is_open
+  claim result.is_at(puzzle) and result.is_open
 
   var attempt = Attempt(puzzle)
   way = puzzle.opening()
   for i, move in way {
-    invariant attempt.lock == puzzle.lock and attempt.start == puzzle.start()
+    invariant attempt.is_at(puzzle)
     invariant not attempt.is_open and opens(puzzle.lock, attempt.pose, way[i..])
 
     _ = attempt.act(:push(move))

@@ -6,7 +6,7 @@ import ./bars { Crossing, Move, Square }
 import ./maker { Design, Grade }
 import ./preferences
 import ./scene { Scene }
-import ./shelf { Guess, Shelf, Work }
+import ./shelf { Shelf, Work }
 import ./sketch { Sketch }
 import ./solver
 import ./sound
@@ -97,22 +97,14 @@ pub fn start_over() {
 fn lay_out(work: Work) {
   jolt.stop()
   @design = work.design
-  @attempt = Attempt.after(@puzzle, work.deeds)
-  @sketch = Sketch { guesses: Map.of(work.guesses, guess => (guess.square, guess.mark)) }
+  @attempt = work.attempt(@puzzle)
+  @sketch = work.sketch()
   @close_up = @attempt.last_knock()?.crossing else bars.all_crossings[0]
   @hints_taken = work.hints_taken
   @hint = none
 }
 
-fn work_so_far() -> Work {
-  Work {
-    design: @design,
-    deeds: @attempt.history.map(entry => entry.outcome.deed()),
-    guesses: @sketch.guesses.map((square, mark) => Guess { square, mark }),
-    hints_taken: @hints_taken,
-    is_opened: @attempt.is_open,
-  }
-}
+fn work_so_far() -> Work { Work.of(@design, @attempt, @sketch, @hints_taken) }
 
 fn save() {
   work = work_so_far()

@@ -1,9 +1,11 @@
 // The boxes that the player has worked on, as they're saved.
 import json { Json }
-import ./attempt { Deed }
+import ./attempt { Attempt, Deed }
 import ./bars { Square }
 import ./lock { Mark }
 import ./maker { Design }
+import ./puzzle { Puzzle }
+import ./sketch { Sketch }
 
 pub const capacity = 40
 
@@ -19,15 +21,58 @@ pub data Work {
   is_opened: Bool = false,
 }
 
+pub fn Work.of(design: Design, attempt: Attempt, sketch: Sketch, hints_taken: Int) -> Work {
+  claim result.design == design and result.hints_taken == hints_taken
+  claim result.is_opened == attempt.is_open
+
+  Work {
+    design,
+    deeds: attempt.deeds(),
+    guesses: sketch.guesses.map((square, mark) => Guess { square, mark }),
+    hints_taken,
+    is_opened: attempt.is_open,
+  }
+}
+
+pub fn Work.attempt(self, puzzle: Puzzle) -> Attempt { Attempt.after(puzzle, @deeds) }
+
+pub fn Work.sketch(self) -> Sketch {
+  Sketch { guesses: Map.of(@guesses, guess => (guess.square, guess.mark)) }
+}
+
+pub proof fn saved_work_comes_back(
+  design: Design,
+  puzzle: Puzzle,
+  attempt: Attempt,
+  sketch: Sketch,
+  hints_taken: Int,
+) {
+  require attempt.is_at(puzzle)
+
+  spec work = Work.of(design, attempt, sketch, hints_taken)
+  claim work.attempt(puzzle) == attempt
+  claim work.sketch() == sketch
+}
+
 // The latest work comes first.
 pub data Shelf { works: List<Work> = [] }
 Shelf is Json
+
+pub proof fn a_shelf_reads_back(shelf: Shelf) {
+  claim json.try_decode<Shelf>(json.encode(shelf)) == shelf
+}
 
 pub fn Shelf.work_on(self, design: Design) -> Work {
   @works.first_where(work => work.design == design) else Work { design }
 }
 
 pub fn Shelf.put(edit self, work: Work) {
+  claim @work_on(work.design) == work
+
+  // The other boxes stay as they were, and in order. One only goes if there's no room for it.
+  spec others = (old @works).filter(other => other.design != work.design)
+  claim @works == [work] + others[..min(others.size, capacity - 1)]
+
   @works.retain(other => other.design != work.design)
   @works.insert(0, work)
   @works.truncate(capacity)
@@ -35,6 +80,8 @@ pub fn Shelf.put(edit self, work: Work) {
 
 // The first box from this number on that isn't on the shelf already.
 pub fn Shelf.unused(self, from: Design) -> Design {
+  claim result.grade == from.grade and every work in @works { work.design != result }
+
   var design = from
   while @works.any(work => work.design == design) {
     design.number = design.number % maker.last_number + 1
