@@ -1,4 +1,5 @@
 import test_tabs { BrowserTab, css, open_blank_tab, wait }
+import ./maker
 import ./player { open_quietly, open_the_box, report }
 
 with test_tabs
@@ -96,4 +97,16 @@ test "an opened box keeps its figures through a reload" {
   expect tab.texts(css("dd")) == ["12", "10", "1", "1", "1 of 1"]
   tab.click("Another box")
   expect tab.texts(css("dialog li small")) == ["opened"]
+}
+
+// The pinned boxes are made by native code, and the page makes its own in JavaScript.
+test "a link gives the very box that its design names" {
+  set_time_limit(120s)
+  design = maker.Design { grade: each(maker.Grade.all), number: maker.last_number }
+  puzzle = maker.build(design)
+  tab = open_quietly("/?box={design.code()}")
+  expect player.drawn_stops(tab) == puzzle.start().map(stop => "{stop}").join("")
+  for move in puzzle.opening() { player.push(tab, move) }
+  tab.click("Pull the drawer")
+  expect tab.texts(css("dd")) == ["{design.grade.steps}", "{design.grade.steps}", "0", "0"]
 }
