@@ -34,6 +34,8 @@ pub data Move { bar: Bar, way: Way }
 pub const all_moves: List<Move> =
   List.filled_by(2 * bar_count, i => Move { bar: i / 2, way: Way.all[i % 2] })
 
+pub proof fn no_move_is_left_out(move: Move) { claim all_moves.has(move) }
+
 pub fn Move.reversed(self) -> Move {
   Move { bar: @bar, way: if @way == :back { :forth } else { :back } }
 }
