@@ -36,8 +36,19 @@ pub fn Puzzle.start(self) -> Pose {
   @poses[@closing.size]
 }
 
+// The box is still open, and this move would hook its first latch.
+pub spec fn Puzzle.is_first_locked_by(self, move: Move) -> Bool {
+  latch = @lock.latches.first() else return false
+  @closing.is_empty() and move.bar == latch.bar and move.way != latch.release
+}
+
 // The box after one more closing move, or none if that bar has no further stop.
 pub fn Puzzle.closed_by(self, move: Move) -> Puzzle? {
+  claim if result is some(closed) { closed.closing == @closing + [move] }
+  claim if @is_first_locked_by(move) {
+    result is some(closed) and not closed.lock.is_free(closed.start())
+  }
+
   next = try shifted(@start(), move)
   Puzzle {
     lock: Lock { ..copy @lock, teeth: @lock.teeth.map(tooth => cut(tooth, next)) },
@@ -54,7 +65,7 @@ pub spec fn opens(lock: Lock, pose: Pose, moves: [Move]) -> Bool {
 
 // The maker's own way in.
 pub fn Puzzle.opening(self) -> List<Move> {
-  claim opens(@lock, @start(), result)
+  claim opens(@lock, @start(), result) and result.size == @closing.size
 
   var moves = List<Move>()
   for i, move in @closing {
