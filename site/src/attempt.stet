@@ -200,6 +200,24 @@ pub fn Attempt.by_the_maker(puzzle: Puzzle) -> Attempt {
   attempt
 }
 
+// Every step of a history, reversed, from the latest to the earliest.
+pub spec fn undoing(history: [Entry]) -> [Move] {
+  entry = history.last() else return []
+  earlier = undoing(history[..history.size - 1])
+  if entry.outcome is :slid(move) { [move.reversed()] + earlier } else { earlier }
+}
+
+// Whatever the player has done, they can undo it and go in by the maker's way. So there's always a
+// way for a hint to find.
+pub proof fn no_attempt_jams_the_box(puzzle: Puzzle, attempt: Attempt, count: Size) {
+  require attempt.is_at(puzzle) and count <= attempt.history.size
+
+  spec pose = pose_after(attempt.start, attempt.history, count)
+  claim opens(attempt.lock, pose, undoing(attempt.history[..count]) + puzzle.opening())
+
+  if count > 0 { no_attempt_jams_the_box(puzzle, attempt, count - 1) }
+}
+
 pub fn Attempt.steps(self) -> Int { @history.count(entry => entry.outcome is :slid(_)) }
 
 pub fn Attempt.knocks(self) -> Int {
