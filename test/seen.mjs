@@ -1,0 +1,106 @@
+#!/usr/bin/env node
+// Tests what a player sees. A step in a .tests file finishes every CSS animation, and can't read an
+// SVG's colors, so those tests can only tell that a class is set.
+import assert from "node:assert/strict";
+import { after, test } from "node:test";
+import { openSite } from "./chromium.mjs";
+
+const page = await openSite(process.env.SITE);
+after(page.close);
+
+const bars = [..."ABCDEF123456"];
+
+// In the first box F holds the drawer, 3 holds F, and E holds 3.
+const refusals = [["Pull the drawer", "F"], ["Push bar F left", "3"], ["Push bar 3 down", "E"]];
+
+const press = (label) =>
+  page.run((name) => {
+    const control = document.querySelector(`[aria-label="${name}"]`);
+    control.dispatchEvent(new PointerEvent("click", { bubbles: true }));
+    return drawn();
+  }, label);
+
+// Shows every animation as it is this many milliseconds after it began.
+const showAt = (time) =>
+  page.run((ms) => document.getAnimations().forEach((it) => (it.currentTime = ms)), time);
+
+// Where each of these is on the screen.
+const middlesOf = (selector) =>
+  page.run((all) => [...document.querySelectorAll(all)].map((element) => {
+    const { x, y, width, height } = element.getBoundingClientRect();
+    return { x: x + width / 2, y: y + height / 2 };
+  }), selector);
+
+// Turns the measures of layout.stet into places on the screen.
+const onScreen = (points) =>
+  page.run((all) => all.map((point) => {
+    const matrix = document.querySelector(".whole").getScreenCTM();
+    return new DOMPoint(...point).matrixTransform(matrix).toJSON();
+  }), points);
+
+const track = (bar) => (bars.indexOf(bar) % 6) * 74 - 185;
+const isLettered = (bar) => bars.indexOf(bar) < 6;
+const onBar = (bar, along, across = 0) =>
+  isLettered(bar) ? [along, track(bar) + across] : [track(bar) + across, along];
+
+// From 0 for the same color, to 1 for black against white.
+const contrast = (a, b) => Math.max(...a.map((level, i) => Math.abs(level - b[i]))) / 255;
+
+// A line of colors across each bar, just where it comes out from under the lid.
+async function lookAtEnds() {
+  const line = Array.from({ length: 73 }, (_, i) => i - 36);
+  const points = bars.flatMap((bar) => line.map((across) => onBar(bar, -281, across)));
+  const colors = await page.colorsAt(await onScreen(points));
+  return bars.map((_, i) => colors.slice(i * line.length, (i + 1) * line.length));
+}
+
+const changedBars = (before, now) =>
+  bars.filter((_, i) => before[i].some((color, at) => contrast(color, now[i][at]) > 0.25));
+
+// A tremble is at least three swings from side to side, each of a pixel or more to either side.
+async function expectOnlyTrembler(blocker) {
+  const frames = [];
+  for (let time = 0; time <= 300; time += 10) {
+    await showAt(time);
+    const middles = await middlesOf(".box .bar .wood");
+    frames.push({ time, sideways: middles.map(({ x, y }, i) => (isLettered(bars[i]) ? y : x)) });
+  }
+
+  const swaysOf = (i) => frames.map((frame) => frame.sideways[i] - frames[0].sideways[i]);
+  assert.deepEqual(bars.filter((_, i) => swaysOf(i).some((it) => Math.abs(it) > 0.1)), [blocker]);
+
+  const sways = swaysOf(bars.indexOf(blocker));
+  const sides = sways.filter((it) => Math.abs(it) >= 1).map(Math.sign);
+  const swings = sides.filter((side, i) => i > 0 && side !== sides[i - 1]).length;
+  assert.ok(swings >= 3, `Bar ${blocker} swung ${swings} times.`);
+
+  // It has to reach the screen too, and not be hidden or covered.
+  await showAt(frames[sways.indexOf(Math.min(...sways))].time);
+  const toOneSide = await lookAtEnds();
+  await showAt(frames[sways.indexOf(Math.max(...sways))].time);
+  assert.ok(changedBars(toOneSide, await lookAtEnds()).includes(blocker));
+}
+
+test("the blocker is seen to tremble, no other bar is, and then it's still", async () => {
+  await page.visit();
+  for (const [control, blocker] of refusals) {
+    await press(control);
+    await expectOnlyTrembler(blocker);
+  }
+
+  await page.runUntil("main:not(.moving)");
+  await showAt(1000);
+  assert.equal(await page.run(() => document.getAnimations().length), 0);
+});
+
+test("with reduced motion the blocker is lit instead, and no other bar is", async () => {
+  await page.visit({ motion: "reduce" });
+  const [atRest, places] = [await lookAtEnds(), await middlesOf(".box .bar .wood")];
+  for (const [control, blocker] of refusals) {
+    await press(control);
+    await showAt(20);
+    assert.deepEqual(await middlesOf(".box .bar .wood"), places);
+    await showAt(300);
+    assert.deepEqual(changedBars(atRest, await lookAtEnds()), [blocker]);
+  }
+});
