@@ -104,3 +104,90 @@ test("with reduced motion the blocker is lit instead, and no other bar is", asyn
     assert.deepEqual(changedBars(atRest, await lookAtEnds()), [blocker]);
   }
 });
+
+// The attempt is one knock, ten steps and a pull.
+async function openTheBox() {
+  for (const push of [
+    "F left", "6 down", "1 up", "2 up", "E right", "1 up", "C right", "3 down", "3 down", "F left",
+    "F left",
+  ]) {
+    await press(`Push bar ${push}`);
+  }
+
+  await press("Pull the drawer");
+  await showAt(2000);
+}
+
+// How much of these parts shows at each point, from 0 to 1. It paints them black and then white,
+// and measures what gets through whatever lies over them.
+async function showingOf(selector, points) {
+  const paint = (fill) =>
+    page.run((all, color) => {
+      for (const element of document.querySelectorAll(all)) element.style.fill = color;
+    }, selector, fill);
+
+  await paint("black");
+  const dark = await page.colorsAt(points);
+  await paint("white");
+  const light = await page.colorsAt(points);
+  await paint("");
+  return dark.map((color, i) => contrast(color, light[i]));
+}
+
+const expectAll = (values, isRight) => assert.deepEqual(values.filter((it) => !isRight(it)), []);
+
+// A point on each bar that's under the lid, beyond its crossings and their notches.
+const underTheLid = () => onScreen(bars.map((bar) => onBar(bar, 255)));
+
+test("the wood is solid while the box is shut, and is seen through once it's open", async () => {
+  await page.visit();
+  const besideTheLid = await onScreen(bars.map((bar) => onBar(bar, -281)));
+  expectAll(await showingOf(".wood", besideTheLid), (share) => share > 0.5);
+  expectAll(await showingOf(".channel", besideTheLid), (share) => share === 0);
+  expectAll(await showingOf(".wood", await underTheLid()), (share) => share === 0);
+
+  await openTheBox();
+  await page.runUntil(".mechanism");
+  await showAt(2000);
+
+  // A channel is under both the lid and its bar.
+  expectAll(await showingOf(".channel", await underTheLid()), (share) => share > 0.3);
+  expectAll(await showingOf(".wood", await underTheLid()), (share) => share > 0.15);
+
+  const pins = await middlesOf(".pin");
+  assert.equal(pins.length, 12);
+  expectAll(await showingOf(".pin", pins), (share) => share > 0.7);
+  expectAll(await showingOf(".cut, .pin", await middlesOf(".cut")), (share) => share > 0.7);
+});
+
+test("in the replay the blocker is seen to tremble, and no bar glides through another", async () => {
+  const places = () => middlesOf(".box .bar .wood");
+  async function expectSettledBy(time) {
+    await showAt(time);
+    const then = await places();
+    await showAt(2000);
+    assert.deepEqual(then, await places());
+  }
+
+  await page.visit();
+  await openTheBox();
+  await page.runUntil(".whole.clear:not(.open)");
+  await showAt(2000);
+  await page.runUntil(".trembling");
+  await expectOnlyTrembler("3");
+
+  // A step has to be over before the next one, even at the quickest pace in replay.stet.
+  await page.runUntil("main:not(:has(.blocker))");
+  await expectSettledBy(180);
+
+  // The slider makes a jump, even just after a step. A glide would take bars through each other.
+  const before = await places();
+  await page.run(() => {
+    const slider = document.querySelector("[aria-label=Replay]");
+    slider.value = 10;
+    slider.dispatchEvent(new Event("input", { bubbles: true }));
+    return drawn();
+  });
+  await expectSettledBy(0);
+  assert.notDeepEqual(await places(), before);
+});
