@@ -1,0 +1,125 @@
+// Plays whole games on the page, beside a model that shares none of its rules.
+import random
+import test_tabs { BrowserTab, css }
+import ./bars { Bar, Pose }
+import ./lock { Lock }
+import ./player { open_quietly }
+import ./words
+
+with test_tabs
+
+// Most pushes are refused, so `onward` gets a game further in.
+type Turn = push(Move) | onward | pull | step_back | again | reload
+
+// What the player did and where it left the bars. Any one of the blockers may tremble.
+data Frame { deed: Deed, pose: Pose, has_slid: Bool = false, blockers: List<Bar> = [] }
+
+fn plain_frame(lock: Lock, pose: Pose, deed: Deed) -> Frame {
+  :push(move) = deed else {
+    hooked = lock.latches.filter(it => pose[it.bar] != (if it.release == :back { 0 } else { 2 }))
+    return Frame { deed, pose, blockers: hooked.map(it => Bar(it.bar)) }
+  }
+
+  var next = pose, blockers = List<Bar>()
+  next[move.bar] = bars.Stop.of(pose[move.bar] + move.way.sign) else return Frame { deed, pose }
+  for tooth in lock.teeth {
+    (lettered, numbered) = (tooth.crossing.lettered, tooth.crossing.numbered)
+    if not tooth.notches[next[lettered]][next[numbered]] {
+      blockers.push(lettered + numbered - move.bar)
+    }
+  }
+
+  has_slid = blockers.is_empty()
+  Frame { deed, pose: if has_slid { next } else { pose }, has_slid, blockers }
+}
+
+data Model { lock: Lock, pose: Pose, frames: List<Frame> = [], steps: List<Move> = [] }
+
+fn Model.act(edit self, deed: Deed) {
+  frame = plain_frame(@lock, @pose, deed)
+  if deed is :push(move) and frame.has_slid {
+    if @steps.last() == move.reversed() { _ = @steps.pop() } else { @steps.push(move) }
+  }
+
+  @pose = frame.pose
+  if @frames.last() != frame { @frames.push(frame) }
+}
+
+fn expect_shown(tab: BrowserTab, frame: Frame, reads_stops: Bool) {
+  if reads_stops {
+    expect player.drawn_stops(tab) == frame.pose.map(stop => "{stop}").join("")
+  }
+
+  if frame.deed is :push(move) {
+    sliding = "Bar {bars.name(move.bar)} slides {words.direction(move)}."
+    expect (player.report(tab) == sliding) == frame.has_slid
+  }
+
+  lit = css(".blocker:has(.bar-end)")
+  expect tab.count(lit) == min(frame.blockers.size, 1)
+  expect frame.blockers.is_empty()
+    or frame.blockers.any(bar => tab.attribute(lit, "data-name") == bars.name(bar))
+}
+
+fn act_on_both(tab: BrowserTab, edit model: Model, deed: Deed) {
+  if deed is :push(move) { player.push(tab, move) } else { tab.click("Pull the drawer") }
+  model.act(deed)
+}
+
+fn way_in(model: Model) -> List<Move> {
+  solver.shortest_way(model.lock, model.pose) else panic("the box is jammed")
+}
+
+// Reading where the bars are drawn needs Chromium, which is too slow for many games.
+fn check_game(design: Design, turns: [Turn], reads_stops: Bool = false) {
+  made = maker.build(design)
+  var model = Model { lock: made.lock, pose: made.start() }
+  tab = open_quietly("/?box={design.code()}")
+  for turn in turns {
+    next = way_in(model).first() else break
+    match turn {
+      :push(move) => act_on_both(tab, edit model, :push(move))
+      :onward => act_on_both(tab, edit model, :push(next))
+      :pull => act_on_both(tab, edit model, :pull)
+      :again => act_on_both(tab, edit model, model.frames.last()?.deed else :pull)
+      :reload => tab.reload()
+      :step_back => if model.steps.last() is some(move) {
+        tab.click("Step back")
+        model.act(:push(move.reversed()))
+      }
+    }
+
+    expect tab.is_disabled("Step back") == model.steps.is_empty()
+    if model.frames.last() is some(frame) { expect_shown(tab, frame, reads_stops) }
+  }
+
+  for move in way_in(model) { act_on_both(tab, edit model, :push(move)) }
+  act_on_both(tab, edit model, :pull)
+  tab.reload()
+  expect tab.attribute("Replay", "max") == "{model.frames.size}"
+  for i, frame in model.frames {
+    tab.type("Replay", "{i + 1}")
+    expect_shown(tab, frame, reads_stops)
+  }
+}
+
+test "a game that goes over its own tracks is saved and replayed as it was played" {
+  set_time_limit(120s)
+  knock = Turn.push(Move { bar: 5, way: :back })
+  turns = [knock, :again, :onward, :again, :step_back, knock, :onward, :reload, :step_back, :again]
+  check_game(first_design, turns, reads_stops: true)
+}
+
+// A game takes seconds, so this has a few seeds and not hundreds of generated inputs.
+test "a random game is drawn, saved and replayed as it was played" {
+  set_time_limit(120s)
+  chosen = Design { grade: each(Grade.all), number: each(2, 3) }
+  var rng = random.stream(chosen.number, Int(chosen.grade))
+  turns = List.filled_by(30, _ => {
+    push = Turn.push(bars.all_moves[rng.below(bars.all_moves.size)])
+    kinds = [push, push, push, :onward, :onward, :pull, :step_back, :again, :reload]
+    kinds[rng.below(kinds.size)]
+  })
+
+  check_game(chosen, turns)
+}
