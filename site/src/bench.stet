@@ -50,6 +50,7 @@ action jolt() {
 }
 
 pub fn act(deed: Deed) -> ignorable Outcome? {
+  read_the_shelf()
   outcome = try @attempt.act(deed)
   if outcome is :knocked(_, _, square) { @close_up = square.crossing }
   @hint = none
@@ -60,10 +61,12 @@ pub fn act(deed: Deed) -> ignorable Outcome? {
 }
 
 pub fn step_back() {
+  read_the_shelf()
   if @attempt.step_back() is some(move) { act(:push(move)) }
 }
 
 pub fn ask_for_hint() {
+  read_the_shelf()
   if @hint is not none or @attempt.is_open { return }
   @hint = solver.shortest_way(@attempt.lock, @attempt.pose) else panic("every move can be undone")
   @hints_taken += 1
@@ -73,6 +76,7 @@ pub fn ask_for_hint() {
 pub fn look_at(crossing: Crossing) { @close_up = crossing }
 
 pub fn pencil(square: Square) {
+  read_the_shelf()
   if @attempt.is_open { return }
   @sketch.pencil(square)
   save()
@@ -80,6 +84,7 @@ pub fn pencil(square: Square) {
 
 // Puts a box on the bench as it was left. The address names it, so that it can be shared.
 pub fn take_down(chosen: Design) {
+  read_the_shelf()
   lay_out(@saved.value.work_on(chosen))
   router.replace("?box={chosen.code()}")
   save()
@@ -90,6 +95,7 @@ pub fn make_new(grade: Grade) {
 }
 
 pub fn start_over() {
+  read_the_shelf()
   lay_out(Work { design: @design })
   save()
 }
@@ -105,6 +111,10 @@ fn lay_out(work: Work) {
 }
 
 fn work_so_far() -> Work { Work.of(@design, @attempt, @sketch, @hints_taken) }
+
+// A tab that was frozen can miss another's save. So whatever leads to a save begins with this, or
+// it would write an old game over a newer one. If there's news, the slot calls `catch_up` at once.
+fn read_the_shelf() { @saved.read_again() }
 
 fn save() {
   work = work_so_far()

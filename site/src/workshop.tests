@@ -110,3 +110,43 @@ test "a link gives the very box that its design names" {
   tab.click("Pull the drawer")
   expect tab.texts(css("dd")) == ["{design.grade.steps}", "{design.grade.steps}", "0", "0"]
 }
+
+// A tab that's frozen, or in the back/forward cache, doesn't hear what another one saves. This one
+// still shows its one step, though a second has been saved since.
+fn tab_that_missed_a_step() -> BrowserTab {
+  tab = open_quietly("/")
+  tab.click("Push bar 6 down")
+  one_step = tab.stored(:local, "shelf")
+  tab.click("Push bar 1 up")
+  two_steps = tab.stored(:local, "shelf")
+  tab.store(:local, "shelf", one_step)
+  tab.store(:local, "shelf", two_steps, is_heard: false)
+  expect tally(tab) == "1 step · 0 knocks"
+  tab
+}
+
+test "a tab that missed a save goes on from it, and doesn't write over it" {
+  tab = tab_that_missed_a_step()
+  (control, steps, latest) = each(
+    ("Push bar 2 up", 3, "Bar 2 slides up."),
+    ("Step back", 3, "Bar 1 slides down."),
+    ("Hint", 2, "Bar 1 slides up."),
+    ("Top left: blank", 2, "Bar 1 slides up."),
+  )
+
+  tab.click(control)
+  expect tally(tab) == "{steps} steps · 0 knocks"
+  tab.reload()
+  expect tally(tab) == "{steps} steps · 0 knocks" and report(tab) == latest
+}
+
+test "a tab that missed a save takes down the latest work, and can start it over" {
+  tab = tab_that_missed_a_step()
+  is_starting_over = each(false, true)
+  in_workshop(tab, if is_starting_over { "Start this box over" } else { css("dialog li button") })
+  if is_starting_over { tab.click("Start over") }
+  expected = if is_starting_over { "0 steps · 0 knocks" } else { "2 steps · 0 knocks" }
+  expect tally(tab) == expected
+  tab.reload()
+  expect tally(tab) == expected
+}
