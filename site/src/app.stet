@@ -10,6 +10,10 @@ import ./replay_controls { ReplayControls }
 import ./report { Report, Tools }
 import ./sheet { Sheet, SheetOptions }
 
+// No handler starts a box over without asking, or saves without first looking for newer work.
+claim before bench.start_over() { dialog.confirm returned true }
+claim before bench.save() { bench.read_the_shelf called }
+
 view Page() {
   <main class="dark" class.moving={replay.scene.is_jolting} on.keydown={commands.press(event)}>
     <Masthead/>
