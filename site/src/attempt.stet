@@ -172,7 +172,6 @@ pub fn Attempt.after(puzzle: Puzzle, deeds: [Deed]) -> Attempt {
 
   var attempt = Attempt(puzzle)
   for at, deed in deeds {
-    invariant attempt.is_at(puzzle)
     invariant every saved: Attempt {
       if saved.is_at(puzzle) and saved.deeds() == deeds { attempt.history == saved.history[..at] }
     }
@@ -190,7 +189,6 @@ pub fn Attempt.by_the_maker(puzzle: Puzzle) -> Attempt {
   var attempt = Attempt(puzzle)
   way = puzzle.opening()
   for i, move in way {
-    invariant attempt.is_at(puzzle)
     invariant not attempt.is_open and opens(puzzle.lock, attempt.pose, way[i..])
 
     _ = attempt.act(:push(move))

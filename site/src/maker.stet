@@ -60,6 +60,7 @@ fn draft(grade: Grade, edit rng: Rng) -> Puzzle {
 
   var puzzle = open_box(grade, edit rng)
   while puzzle.closing.size < grade.steps {
+    // An open box has no shortcut, and each step keeps it so. A latch makes the first one possible.
     invariant has_no_shortcut(puzzle)
     invariant puzzle.closing.size > 0 or not puzzle.lock.latches.is_empty()
 
@@ -119,7 +120,6 @@ fn one_step_harder(puzzle: Puzzle, edit rng: Rng) -> Puzzle? {
   prove if puzzle.closing.is_empty() and not puzzle.lock.latches.is_empty() {
     any move in moves { puzzle.is_first_locked_by(move) }
   } by {
-    bars.no_move_is_left_out(hooking(puzzle.lock.latches[0]))
     prove moves.has(hooking(puzzle.lock.latches[0]))
   }
 

@@ -35,7 +35,6 @@ fn slide(pose: Packed, move: Move, teeth: [Tooth]) -> Packed? {
 
   if Int(stop_of(pose, move.bar)) == 1 + move.way.sign { return none }
   step = u32(1) << (2 * move.bar)
-  proof a_step_changes_one_stop(pose, move.bar, move.bar)
   next = if move.way == :forth { pose + step } else { pose - step }
   prove every bar in 0..bar_count {
     Int(stop_of(next, bar))

@@ -23,16 +23,10 @@ proof fn a_step_changes_one_stop(pose: Packed, moved: Bar, bar: Bar) {
   claim if stop_of(pose, moved) < 3 {
     pose + step <= u32.max_value()
       and stop_of(pose +% u32(step), bar) == stop_of(pose, bar) + change
-  } by {
-    cases moved
-    cases bar
   }
 
   claim if stop_of(pose, moved) > 0 {
     pose >= step and stop_of(pose -% u32(step), bar) == stop_of(pose, bar) - change
-  } by {
-    cases moved
-    cases bar
   }
 }
 
