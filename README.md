@@ -2,9 +2,11 @@
 
 A wooden puzzle box, in a web page. Twelve bars cross under its lid, locked together by hidden teeth and notches. Push them, see which one trembles, sketch what you suspect, and free the drawer. Then the wood turns clear and replays your attempt, or the maker's own way in.
 
-    stet run --watch    # serves it at http://127.0.0.1:8080
-    stet test           # needs Node 22.15 or later, and Chromium
-    stet release        # writes the site to site/dist
+    stet run --watch     # serves it at http://127.0.0.1:8080
+    stet prove           # proves the rules below
+    stet test --scripts  # needs Node 22.15 or later, and Chromium
+    slow/every_box.sh    # makes and checks every box, in about seven minutes
+    stet release         # writes the site to site/dist
 
 It's written in Stet, whose pages are experimental. It has only been tried in Chromium.
 
@@ -24,31 +26,49 @@ These are proved, for every box and every run of pushes.
 |-|-|
 | A move takes one bar one whole step, and moves no other. | lock.stet, attempt.stet |
 | Bars never pass through one another: every tooth is always in a notch. Nothing but a tooth or its last stop ever stops a bar while the box is shut. | lock.stet, attempt.stet |
-| Each box is built backward from its open state, and the maker's way frees its drawer. | puzzle.stet |
-| Every move can be reversed, so none can jam the box. Opening the drawer ends the attempt. | lock.stet, puzzle.stet |
-| The bar that's chosen to tremble is a true blocker. If several are, it's one of them. | lock.stet, attempt.stet |
+| Each box is built backward from its open state, and the maker's way opens its drawer. | puzzle.stet, attempt.stet |
+| Every box starts locked, and no way in is shorter than the maker's. | maker.stet |
+| Every move can be reversed, so no run of them can jam the box. Opening the drawer ends the attempt. | lock.stet, attempt.stet |
+| A bar is chosen to tremble exactly when something blocks a push or a pull, and it's a true blocker. If several are, it's one of them. | lock.stet, attempt.stet |
 | A pull opens the drawer exactly when every latch is released. | attempt.stet |
+| The history has every push and pull, in order, with its true outcome. A refusal that's repeated at once is entered once. | attempt.stet |
+| A replay's scenes go by whole steps, from the start to where the bars are. A blocked deed in it has a trembler, which is a true blocker. | scene.stet |
+| Step back's move always slides, and undoes the latest step that hasn't been undone. It only runs out at the start. | attempt.stet |
+| The search behind a hint finds a way that frees the drawer, and no way is shorter. | solver.stet |
+| An attempt and its pencil marks come back the same from what's saved of them, and a shelf reads back the same from its JSON. | attempt.stet, shelf.stet |
+| Putting a box on the shelf changes no other, and drops the one that was touched longest ago only if the shelf is full. | shelf.stet |
+| No handler starts a box over without a yes in a dialog, or saves without first reading the shelf again. | app.stet |
 | Each square that's worked out as felt is true of the real lock. | attempt.stet |
 | In the drawings' measures, a tooth lies over the square that the rules say it's in. | layout.stet |
 
+Where the proofs stop:
+
+- Apart from app.stet's, they're about values. None says that the page passes the right ones to the rules, or draws their answers. Those in app.stet rely on Stet's experimental model of a page.
+- They cover calls that return. None says that making a box, or a search, ends without a panic.
+- What it means for a tooth to have room, or for a latch to be released, is defined in lock.stet. The claims and the code share those definitions, which are tested by example.
+
 These are only tested:
 
-- That a box starts locked, is as deep as its grade says, and has no way in that's shorter than the maker's.
-- That a hint is on a shortest way, and that the ink leaves out nothing that was felt.
-- All that the page draws and says, including which bar is seen to tremble, the replay and the final figures.
-- Dragging, the keys, the pencil, Step back, saving, links, and two tabs at once.
+- That a box gets made, has its grade's depth, teeth and latches, and is the one that it has always been. The tests try 100 boxes of each grade, and slow/every_box.sh tries all 299,997.
+- That just the blocker is seen to tremble, or is lit if motion is reduced; that the wood is solid until it's seen to clear; and that a replay's step ends before the next, and its slider doesn't glide. test/seen.mjs measures these in Chromium, on the first box.
+- That the page draws, saves and replays the game that was played. bench.tests plays seven games beside a plain model.
+- All else that the page draws and says, including the final figures, and that the ink leaves out nothing that was felt.
+- Dragging, the keys, the pencil, links, the browser's storage, and two tabs at once.
 
-The sounds run in some tests, but nothing checks how they sound.
+Two things are checked as the page runs, wherever they aren't proved: that a search starts with every tooth in a notch, and that a replay's position is within its history.
+
+The sounds run in some tests, but nothing checks how they sound. A browser has no lock on its storage, so if two tabs save within a few milliseconds, one of those saves can be lost.
 
 ## The code
 
 | Part | Files in site/src |
 |-|-|
 | Rules, with no vars or views | bars, lock, puzzle, solver, maker, attempt, sketch, shelf, grip, layout, scene, words |
+| Only for proofs and tests | solver_proof, inspection |
 | State | bench, replay, preferences, commands, sound |
 | The box | box_view, bar_view, bar_end, drawer, lid, mechanism, keepsake, materials, shapes |
 | The rest of the page | app, masthead, report, sheet, tracing, close_up, letter, replay_controls, workshop, help |
 
-A link or a saved game holds only a box's grade and number. So a change to maker.stet's choices changes everyone's boxes, and a test pins three of them.
+A link or a saved game holds only a box's grade and number. So a change to maker.stet's choices changes everyone's boxes, and a saved game's pushes would then land on another lock. maker.tests pins three boxes in full and 300 by a fingerprint. Run slow/every_box.sh after a change to the maker, the puzzle or the solver.
 
 The page uses Stet's look, icons, dialog, shortcuts and tooltips. It leaves out three parts that might seem to fit. extra/undo restores an old value, where a step back here is a real move that the replay shows. widgets/tabs needs a panel for each choice, and the two replays share one box. widgets/toasts would take away a report that the player is still thinking about.
