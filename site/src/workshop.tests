@@ -150,3 +150,18 @@ test "a tab that missed a save takes down the latest work, and can start it over
   tab.reload()
   expect tally(tab) == expected
 }
+
+// A page that's busy loading has a copy of the storage from when it began, and whatever it writes
+// lands later. Another browser stands in for that copy here.
+test "a link that opens in the background doesn't undo a step that's made meanwhile" {
+  tab = begun_tab()
+  before = tab.stored(:local, "shelf")
+  loading = open_blank_tab(browser: "loading")
+  loading.store(:local, "shelf", before)
+
+  tab.click("Push bar 1 up")
+  loading.visit("/?box=apprentice-2")
+  after = loading.stored(:local, "shelf")
+  if after != before { tab.store(:local, "shelf", after) }
+  expect tally(tab) == "2 steps · 1 knock"
+}
