@@ -14,6 +14,10 @@ import ./sheet { Sheet, SheetOptions }
 claim before bench.start_over() { dialog.confirm returned true }
 claim before bench.save() { bench.read_the_shelf called }
 
+// A browser has no lock on its storage, but a player uses one tab at a time. So only the page's
+// controls save, and not the tasks that start with it, or news from another tab.
+claim never uses Storage.set except [Page]
+
 view Page() {
   <main class="dark" class.moving={replay.scene.is_jolting} on.keydown={commands.press(event)}>
     <Masthead/>
