@@ -38,6 +38,7 @@ These are proved, for every box and every run of pushes.
 | An attempt and its pencil marks come back the same from what's saved of them, and a shelf reads back the same from its JSON. | attempt.stet, shelf.stet |
 | Putting a box on the shelf changes no other, and drops the one that was touched longest ago only if the shelf is full. | shelf.stet |
 | No handler starts a box over without a yes in a dialog, or saves without first reading the shelf again. | app.stet |
+| Loading the page saves nothing, and nor does news from another tab. | app.stet |
 | Each square that's worked out as felt is true of the real lock. | attempt.stet |
 | In the drawings' measures, a tooth lies over the square that the rules say it's in. | layout.stet |
 
@@ -57,7 +58,7 @@ These are only tested:
 
 Two things are checked as the page runs, wherever they aren't proved: that a search starts with every tooth in a notch, and that a replay's position is within its history.
 
-The sounds run in some tests, but nothing checks how they sound. A browser has no lock on its storage, so if two tabs save within a few milliseconds, one of those saves can be lost.
+The sounds run in some tests, but nothing checks how they sound. A browser has no lock on its storage, so if two tabs are played at the same instant, a move in one of them can be lost.
 
 ## The code
 

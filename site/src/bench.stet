@@ -40,7 +40,7 @@ pub live scene = Scene.after(@attempt, @attempt.history.size, jolt.running)
 
 fn linked_design() -> Design? { Design.from_code(try router.query("box")) }
 
-task resume { take_down(@design) }
+task resume { bring_out(@design) }
 
 // The box shakes for as long as this runs.
 action jolt() {
@@ -83,10 +83,20 @@ pub fn pencil(square: Square) {
 }
 
 // Puts a box on the bench as it was left. The address names it, so that it can be shared.
-pub fn take_down(chosen: Design) {
+fn bring_out(chosen: Design) {
   read_the_shelf()
   lay_out(@saved.value.work_on(chosen))
   router.replace("?box={chosen.code()}")
+}
+
+pub fn take_down(chosen: Design) {
+  bring_out(chosen)
+  save()
+}
+
+// Loading the page saves nothing, so a box that has only been looked at isn't on the shelf yet.
+pub fn shelve() {
+  read_the_shelf()
   save()
 }
 

@@ -8,6 +8,11 @@ pub view Masthead() {
   var is_in_workshop = false
   var is_reading_help = false
 
+  fn enter_workshop() {
+    bench.shelve()
+    @is_in_workshop = true
+  }
+
   <header>
     <hgroup>
       <h1>"The Cabinetmaker's Last Box"</h1>
@@ -24,7 +29,7 @@ pub view Masthead() {
       >
         <Icon name={if preferences.chosen.has_sound { icons.volume_2 } else { icons.volume_x }}/>
       </IconButton>
-      <button class.primary={bench.attempt.is_open} on.click={@is_in_workshop = true}>
+      <button class.primary={bench.attempt.is_open} on.click={enter_workshop()}>
         "Another box"
       </button>
     </div>

@@ -46,6 +46,19 @@ test "a link names a box, and a damaged one gives the first" {
   expect title(open_quietly("/?box=journeyman-12")) == "Journeyman box No. 12"
 }
 
+test "a linked box is saved only once the player acts, and isn't lost by leaving it" {
+  tab = begun_tab()
+  before = tab.stored(:local, "shelf")
+  tab.visit("/?box=journeyman-12")
+  wait(1m)
+  expect before is not none and tab.stored(:local, "shelf") == before
+
+  in_workshop(tab, css("dialog li:last-child button"))
+  expect is_as_begun(tab)
+  tab.click("Another box")
+  expect tab.texts(css("dialog li span")) == ["Apprentice box No. 1", "Journeyman box No. 12"]
+}
+
 test "starting over asks first" {
   tab = begun_tab()
   in_workshop(tab, "Start this box over")
@@ -113,13 +126,14 @@ test "a link gives the very box that its design names" {
 
 // A tab that's frozen, or in the back/forward cache, doesn't hear what another one saves. This one
 // still shows its one step, though a second has been saved since.
-fn tab_that_missed_a_step() -> BrowserTab {
+fn tab_that_missed_a_step(is_in_workshop: Bool = false) -> BrowserTab {
   tab = open_quietly("/")
   tab.click("Push bar 6 down")
   one_step = tab.stored(:local, "shelf")
   tab.click("Push bar 1 up")
   two_steps = tab.stored(:local, "shelf")
   tab.store(:local, "shelf", one_step)
+  if is_in_workshop { tab.click("Another box") }
   tab.store(:local, "shelf", two_steps, is_heard: false)
   expect tally(tab) == "1 step · 0 knocks"
   tab
@@ -141,9 +155,10 @@ test "a tab that missed a save goes on from it, and doesn't write over it" {
 }
 
 test "a tab that missed a save takes down the latest work, and can start it over" {
-  tab = tab_that_missed_a_step()
-  is_starting_over = each(false, true)
-  in_workshop(tab, if is_starting_over { "Start this box over" } else { css("dialog li button") })
+  (is_in_workshop, is_starting_over) = (each(false, true), each(false, true))
+  tab = tab_that_missed_a_step(is_in_workshop: is_in_workshop)
+  if not is_in_workshop { tab.click("Another box") }
+  tab.click(if is_starting_over { "Start this box over" } else { css("dialog li button") })
   if is_starting_over { tab.click("Start over") }
   expected = if is_starting_over { "0 steps · 0 knocks" } else { "2 steps · 0 knocks" }
   expect tally(tab) == expected
