@@ -123,13 +123,24 @@ export async function openSite(folder) {
 
   const runUntil = (selector) => run((it) => window.runUntil(it), selector);
 
-  // Loads the page as on a first visit.
-  async function visit({ motion = "no-preference" } = {}) {
-    await tell("Storage.clearDataForOrigin", { origin, storageTypes: "local_storage" });
+  const press = (label) =>
+    run((name) => {
+      const control = document.querySelector(`[aria-label="${name}"]`);
+      control.dispatchEvent(new PointerEvent("click", { bubbles: true }));
+      return drawn();
+    }, label);
+
+  const goTo = (url) =>
+    Promise.all([once(messages, "Page.loadEventFired"), tell("Page.navigate", { url })]);
+
+  // Loads the page as on a first visit, unless fewer kinds of storage are `lost`.
+  async function visit({ motion = "no-preference", lost = "local_storage,indexeddb" } = {}) {
+    await goTo("about:blank");
+    await tell("Storage.clearDataForOrigin", { origin, storageTypes: lost });
     await tell("Emulation.setEmulatedMedia", {
       features: [{ name: "prefers-reduced-motion", value: motion }],
     });
-    await Promise.all([once(messages, "Page.loadEventFired"), tell("Page.navigate", { url: origin })]);
+    await goTo(origin);
     await tell("Animation.setPlaybackRate", { playbackRate: 0 });
     await runUntil(".box");
   }
@@ -152,5 +163,5 @@ export async function openSite(folder) {
     await rm(profile, { recursive: true, force: true, maxRetries: 10 });
   }
 
-  return { visit, run, runUntil, colorsAt, close };
+  return { visit, run, runUntil, press, colorsAt, close };
 }

@@ -6,19 +6,13 @@ import { after, test } from "node:test";
 import { openSite } from "./chromium.mjs";
 
 const page = await openSite(process.env.SITE);
+const { press } = page;
 after(page.close);
 
 const bars = [..."ABCDEF123456"];
 
 // In the first box F holds the drawer, 3 holds F, and E holds 3.
 const refusals = [["Pull the drawer", "F"], ["Push bar F left", "3"], ["Push bar 3 down", "E"]];
-
-const press = (label) =>
-  page.run((name) => {
-    const control = document.querySelector(`[aria-label="${name}"]`);
-    control.dispatchEvent(new PointerEvent("click", { bubbles: true }));
-    return drawn();
-  }, label);
 
 // Shows every animation as it is this many milliseconds after it began.
 const showAt = (time) =>
