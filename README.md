@@ -55,6 +55,7 @@ These are only tested:
 - That the page draws, saves and replays the game that was played. bench.tests plays seven games beside a plain model.
 - All else that the page draws and says, including the final figures, and that the ink leaves out nothing that was felt.
 - Dragging, the keys, the pencil, links, the browser's storage, and two tabs at once.
+- That a game outlasts a browser that's killed. test/crash.mjs takes away the storage that such a browser loses.
 
 Two things are checked as the page runs, wherever they aren't proved: that a search starts with every tooth in a notch, and that a replay's position is within its history.
 

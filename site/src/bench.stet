@@ -13,7 +13,10 @@ import ./sound
 
 const first_design = Design { grade: :apprentice, number: 1 }
 
-live saved = storage.slot("shelf", Shelf {}, on.outside_change: catch_up())
+// The shelf is kept in :unsent, which outlasts a killed browser. Until it's first saved there, it's
+// whatever an earlier version of the page left in :local.
+live earlier = storage.slot("shelf", Shelf {}, on.outside_change: catch_up())
+live saved = storage.slot("shelf", @earlier.value, area: :unsent, on.outside_change: catch_up())
 pub live works = @saved.value.works
 
 pub var design = linked_design() else @works.first()?.design else first_design

@@ -1,4 +1,4 @@
-import test_tabs { BrowserTab, css, open_blank_tab, wait }
+import test_tabs { BrowserTab, TabStorageArea, css, open_tab, wait }
 import ./maker
 import ./player { open_quietly, open_the_box, report }
 
@@ -48,10 +48,10 @@ test "a link names a box, and a damaged one gives the first" {
 
 test "a linked box is saved only once the player acts, and isn't lost by leaving it" {
   tab = begun_tab()
-  before = tab.stored(:local, "shelf")
+  before = tab.stored(:unsent, "shelf")
   tab.visit("/?box=journeyman-12")
   wait(1m)
-  expect before is not none and tab.stored(:local, "shelf") == before
+  expect before is not none and tab.stored(:unsent, "shelf") == before
 
   in_workshop(tab, css("dialog li:last-child button"))
   expect is_as_begun(tab)
@@ -94,12 +94,34 @@ test "two tabs share one box, and leave each other's boxes alone" {
 }
 
 test "the box can be played if the shelf is unreadable, or can't be saved" {
-  tab = open_blank_tab()
-  tab.store(:local, "shelf", "sawdust")
-  tab.visit("/")
+  tab = open_tab("/")
+  tab.store(each(TabStorageArea.local, TabStorageArea.unsent), "shelf", "sawdust")
+  tab.reload()
   tab.set_storage_full(true)
   open_the_box(tab)
   expect report(tab) == "The drawer slides open."
+}
+
+// Apprentice box No. 1 as `begun_tab` leaves it, and another box.
+const earlier_shelf = `{"works":[{"design":{"grade":"apprentice","number":1},`
+  + `"deeds":[{"push":{"bar":11,"way":"forth"}},{"push":{"bar":5,"way":"back"}}],`
+  + `"guesses":[{"square":{"crossing":{"lettered":5,"numbered":8},"column":0,"row":2},`
+  + `"mark":"notch"}],"hints_taken":0,"is_opened":false},`
+  + `{"design":{"grade":"master","number":7},"deeds":["pull"],"guesses":[],`
+  + `"hints_taken":0,"is_opened":false}]}`
+
+test "a shelf that an earlier version saved is carried on, and left for it to read" {
+  tab = open_quietly("/")
+  tab.store(:local, "shelf", earlier_shelf)
+  if each(false, true) { tab.reload() }
+  expect is_as_begun(tab)
+
+  tab.click("Push bar 1 up")
+  tab.reload()
+  expect tally(tab) == "2 steps · 1 knock"
+  tab.click("Another box")
+  expect tab.texts(css("dialog li span")) == ["Apprentice box No. 1", "Master box No. 7"]
+  expect tab.stored(:local, "shelf") == earlier_shelf
 }
 
 test "an opened box keeps its figures through a reload" {
@@ -129,12 +151,12 @@ test "a link gives the very box that its design names" {
 fn tab_that_missed_a_step(is_in_workshop: Bool = false) -> BrowserTab {
   tab = open_quietly("/")
   tab.click("Push bar 6 down")
-  one_step = tab.stored(:local, "shelf")
+  one_step = tab.stored(:unsent, "shelf")
   tab.click("Push bar 1 up")
-  two_steps = tab.stored(:local, "shelf")
-  tab.store(:local, "shelf", one_step)
+  two_steps = tab.stored(:unsent, "shelf")
+  tab.store(:unsent, "shelf", one_step)
   if is_in_workshop { tab.click("Another box") }
-  tab.store(:local, "shelf", two_steps, is_heard: false)
+  tab.store(:unsent, "shelf", two_steps, is_heard: false)
   expect tally(tab) == "1 step · 0 knocks"
   tab
 }
@@ -170,13 +192,13 @@ test "a tab that missed a save takes down the latest work, and can start it over
 // lands later. Another browser stands in for that copy here.
 test "a link that opens in the background doesn't undo a step that's made meanwhile" {
   tab = begun_tab()
-  before = tab.stored(:local, "shelf")
-  loading = open_blank_tab(browser: "loading")
-  loading.store(:local, "shelf", before)
+  before = tab.stored(:unsent, "shelf")
+  loading = open_tab("/", browser: "loading")
+  loading.store(:unsent, "shelf", before)
 
   tab.click("Push bar 1 up")
   loading.visit("/?box=apprentice-2")
-  after = loading.stored(:local, "shelf")
-  if after != before { tab.store(:local, "shelf", after) }
+  after = loading.stored(:unsent, "shelf")
+  if after != before { tab.store(:unsent, "shelf", after) }
   expect tally(tab) == "2 steps · 1 knock"
 }
