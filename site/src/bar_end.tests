@@ -87,3 +87,13 @@ test "the arrow keys move a bar along its own length only" {
   tab.press("enter")
   expect drawn_stops(tab) == "221012110221"
 }
+
+// Bar 4 of the first box starts as far down as it goes.
+test "a press on the drawer pulls it, even just below a bar" {
+  set_time_limit(120s)
+  tab = open_quietly("/")
+  tab.point_at(test_tabs.css(".box"), 20.0, 378.0)
+  tab.pointer_down()
+  tab.pointer_up()
+  expect report(tab) == "The drawer is held fast. Bar F trembles."
+}
