@@ -106,9 +106,6 @@ export async function openSite(folder) {
   const tell = (method, params = {}) => send(method, params, sessionId);
   await tell("Page.enable");
   await tell("Page.addScriptToEvaluateOnNewDocument", { source: `(${holdTimers})()` });
-  await tell("Emulation.setDeviceMetricsOverride", {
-    width: 1280, height: 800, deviceScaleFactor: 1, mobile: false,
-  });
 
   // Calls a function in the page, so it can use nothing here but its arguments.
   async function run(action, ...args) {
@@ -134,8 +131,13 @@ export async function openSite(folder) {
     Promise.all([once(messages, "Page.loadEventFired"), tell("Page.navigate", { url })]);
 
   // Loads the page as on a first visit, unless fewer kinds of storage are `lost`.
-  async function visit({ motion = "no-preference", lost = "local_storage,indexeddb" } = {}) {
+  async function visit({
+    width = 1280, height = 800, motion = "no-preference", lost = "local_storage,indexeddb",
+  } = {}) {
     await goTo("about:blank");
+    await tell("Emulation.setDeviceMetricsOverride", {
+      width, height, deviceScaleFactor: 1, mobile: false,
+    });
     await tell("Storage.clearDataForOrigin", { origin, storageTypes: lost });
     await tell("Emulation.setEmulatedMedia", {
       features: [{ name: "prefers-reduced-motion", value: motion }],

@@ -99,15 +99,45 @@ test("with reduced motion the blocker is lit instead, and no other bar is", asyn
   }
 });
 
-// The attempt is one knock, ten steps and a pull.
-async function openTheBox() {
-  for (const push of [
-    "F left", "6 down", "1 up", "2 up", "E right", "1 up", "C right", "3 down", "3 down", "F left",
-    "F left",
-  ]) {
-    await press(`Push bar ${push}`);
-  }
+// One knock, and the ten steps that free the drawer.
+const pushes = [
+  "F left", "6 down", "1 up", "2 up", "E right", "1 up", "C right", "3 down", "3 down", "F left",
+  "F left",
+].map((push) => `Push bar ${push}`);
 
+// Goes over the face of every control, and lists those where a press would land on something else.
+const coveredControls = () =>
+  page.run(() => {
+    const faces = document.querySelectorAll(".pad, .front, .crossing, button, select, input");
+    return [...faces].flatMap((face) => {
+      const control = face.closest("[role=button]") ?? face;
+      const { left, right, top, bottom } = face.getBoundingClientRect();
+
+      // The margin is for rounded corners.
+      for (let x = left + 4; x < right - 4; x += 4) {
+        for (let y = top + 4; y < bottom - 4; y += 4) {
+          if (control.contains(document.elementFromPoint(x, y))) continue;
+          return [control.ariaLabel ?? control.outerHTML.slice(0, 80)];
+        }
+      }
+
+      return [];
+    });
+  });
+
+test("a press lands on the control that's seen there, wherever the bars are", async () => {
+  for (const size of [{ width: 1280, height: 800 }, { width: 390, height: 1400 }]) {
+    await page.visit(size);
+    for (const push of pushes) {
+      await press(push);
+      await showAt(2000);
+      assert.deepEqual(await coveredControls(), []);
+    }
+  }
+});
+
+async function openTheBox() {
+  for (const push of pushes) await press(push);
   await press("Pull the drawer");
   await showAt(2000);
 }
