@@ -89,7 +89,8 @@ pub view BarEnd(move: Move) {
     on.keydown={press_key(event)}
   >
     <g transform="rotate({angle_of(is_lettered(move.bar), move.way)})">
-      <rect class="reach" x="-60" y="-37" width="110" height="74"/>
+      // This is a margin for fingers. It stops short of the drawer, even at a bar's lowest stop.
+      <rect class="reach" x="-46" y="-37" width="96" height="74"/>
       <rect class="pad" x="-23" y="-27" width="38" height="54" rx="4"/>
       <path class="arrow" d="M-19-7l6 7l-6 7"/>
     </g>
