@@ -97,3 +97,11 @@ test "a press on the drawer pulls it, even just below a bar" {
   tab.pointer_up()
   expect report(tab) == "The drawer is held fast. Bar F trembles."
 }
+
+test "a pull that's too short for a step doesn't push the bar the other way" {
+  set_time_limit(120s)
+  tab = open_quietly("/")
+  tab.click("Push bar 1 up")
+  drag_down(tab, "Push bar 1 up", [13.0])
+  expect drawn_stops(tab) == "221012110221"
+}
