@@ -127,6 +127,13 @@ export async function openSite(folder) {
       return drawn();
     }, label);
 
+  // `type` is "Pressed", "Moved" or "Released". `held` is the buttons that are down afterward, with
+  // 1 for the left and 4 for the middle.
+  const mouse = (type, { x, y }, button, held) =>
+    tell("Input.dispatchMouseEvent", {
+      type: `mouse${type}`, x, y, button, buttons: held, clickCount: type === "Moved" ? 0 : 1,
+    });
+
   const goTo = (url) =>
     Promise.all([once(messages, "Page.loadEventFired"), tell("Page.navigate", { url })]);
 
@@ -165,5 +172,5 @@ export async function openSite(folder) {
     await rm(profile, { recursive: true, force: true, maxRetries: 10 });
   }
 
-  return { visit, run, runUntil, press, colorsAt, close };
+  return { visit, run, runUntil, press, mouse, colorsAt, close };
 }
