@@ -1,4 +1,5 @@
 // The end of a bar, which can be tapped, dragged or moved by the arrow keys.
+import browser
 import ./bars { Bar, Move, Way, is_lettered }
 import ./bench
 import ./grip { Grip }
@@ -22,6 +23,11 @@ table angle_of(is_across: Bool, way: Way) -> Int {
   false | :back  => 270
 }
 
+// There's no pointerup if a context menu takes the release, or while another button is down.
+fn is_still_down(event: PointerEvent) -> Bool {
+  browser.event_of(event.handle)?.as<browser.PointerEvent>() is some(it) and it.buttons % 2 == 1
+}
+
 // This is the end that a finger would press to make the move.
 pub view BarEnd(move: Move) {
   var grip: Grip? = none
@@ -35,14 +41,13 @@ pub view BarEnd(move: Move) {
 
   fn take_hold(event: PointerEvent) {
     @dragged_until = none
-    if event.button == 0 {
-      @grip = Grip(move.bar, event.id, event.client_x, event.client_y)
-    }
+    if event.button == 0 { @grip = Grip(move, event.id, event.client_x, event.client_y) }
   }
 
   fn drag(event: PointerEvent) {
     var held = @grip else return
     if held.pointer != event.id { return }
+    if not is_still_down(event) { return let_go(event) }
     while held.follow(event.client_x, event.client_y) is some(step) {
       held.answer(step, bench.act(:push(step)) is some(:slid(_)))
     }
@@ -51,7 +56,8 @@ pub view BarEnd(move: Move) {
   }
 
   fn let_go(event: PointerEvent) {
-    if @grip?.has_pushed == true { @dragged_until = event.time_stamp }
+    held = @grip else return
+    if not held.is_tap(event.client_x, event.client_y) { @dragged_until = event.time_stamp }
     @grip = none
   }
 

@@ -34,7 +34,13 @@ view Tile(at: layout.Point, motif: Motif) {
 }
 
 pub view Lid(seed: Int) {
-  <Panel reach={lid_reach + 2} transform="translate(3 7)" opacity="0.75" filter="url(#soft)" pointer-events="none"/>
+  <Panel
+    reach={lid_reach + 2}
+    transform="translate(3 7)"
+    opacity="0.75"
+    filter="url(#soft)"
+    pointer-events="none"
+  />
   <Panel reach={lid_reach} rx="7" transform="translate(0 4)" fill="#2a160c"/>
   <Panel reach={lid_reach} rx="7" fill="url(#walnut)" stroke="#a1744b" stroke-width="1.5"/>
   <g fill="none">
