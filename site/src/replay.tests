@@ -76,3 +76,14 @@ test "a second opening replays the player's own attempt, whichever reel was left
   wait(4100ms)
   expect tab.texts(css(".advice")) == ["Your attempt, seen through the wood: 0 of 11."]
 }
+
+test "the replay waits for a player who looks at another tab" {
+  tab = opened_tab()
+  wait(4100ms)
+  tab.hide()
+  wait(6s)
+  tab.show()
+  expect tab.value("Replay") == "1"
+  wait(800ms)
+  expect tab.value("Replay") == "2"
+}
