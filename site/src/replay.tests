@@ -1,3 +1,4 @@
+import random
 import test_tabs { BrowserTab, css, wait }
 import ./player { drawn_stops, open_quietly, open_the_box, report }
 
@@ -86,4 +87,63 @@ test "the replay waits for a player who looks at another tab" {
   expect tab.value("Replay") == "1"
   wait(800ms)
   expect tab.value("Replay") == "2"
+}
+
+fn place_in_replay(tab: BrowserTab) -> Int {
+  tab.value("Replay").to_int() else panic("a slider holds a number")
+}
+
+// Bars glide from where they were last drawn. So they'd go through each other if a step came before
+// the last scene had been drawn, or had come to rest.
+test "a replay only steps on from a scene that has been seen, whatever the player does" {
+  set_time_limit(120s)
+  tick = 50ms
+  tab = opened_tab()
+  tab.click("Your attempt")
+  var rng = random.new(each(1..=4)), age = 0ms, is_seen = true, steps = 0
+  for _ in 0..12 {
+    before_turn = place_in_replay(tab)
+    turn = rng.below(6)
+    is_hidden = turn < 2
+    match turn {
+      0 | 1 => tab.hide()
+      2 => tab.click("Your attempt")
+      3 => tab.click("The maker's way")
+      4 => tab.click(css("[aria-label=Play], [aria-label=Pause]"))
+      else => tab.type("Replay", "{rng.below(12)}")
+    }
+
+    var place = place_in_replay(tab)
+    if place != before_turn { (age, is_seen) = (0ms, true) }
+    for _ in 0..rng.below(40) {
+      wait(tick)
+      now = place_in_replay(tab)
+      if now == place {
+        (age, is_seen) = (age + tick, is_seen or not is_hidden)
+      } else {
+        expect now == place + 1 and is_seen and age >= 150ms
+        (place, age, is_seen, steps) = (now, 0ms, not is_hidden, steps + 1)
+      }
+    }
+
+    if is_hidden {
+      tab.show()
+      is_seen = true
+    }
+  }
+
+  expect steps > 0
+}
+
+test "a reel's first scene has its full time, whenever the reel is chosen" {
+  tab = opened_tab()
+  for reel in Reel.all {
+    for delay in 0..700 by 100 {
+      tab.click("Your attempt")
+      wait(1500ms + Duration.from_ms(delay))
+      tab.click(reel.title)
+      wait(650ms)
+      expect place_in_replay(tab) == 0
+    }
+  }
 }
