@@ -9,7 +9,6 @@ pub table Reel | title: Str {
 }
 
 pub var reel = Reel.yours
-pub var is_playing = false
 var has_cleared = false
 
 // How many of the reel's entries have been shown. It's none until the replay has been touched.
@@ -22,6 +21,7 @@ live played = match @reel {
 
 pub live length = @played.history.size
 pub live position = min(@shown else @length, @length)
+pub live is_playing = run.running
 pub live is_clear = bench.attempt.is_open and @has_cleared
 
 // What the page draws, which is the box as it stands until the replay takes over.
@@ -31,7 +31,7 @@ task unveil {
   restart on bench.design, bench.attempt.is_open
 
   @reel = :yours
-  @is_playing = false
+  run.stop()
   @has_cleared = false
   @shown = none
   if not bench.attempt.is_open { return }
@@ -42,19 +42,18 @@ task unveil {
   if @shown is none { play() }
 }
 
-task run {
-  run while @is_playing
-  restart on @reel
+action run() {
+  restart if running
 
   // A long attempt plays faster, so that most are over in about half a minute.
   pace = Duration.from_ms((30_000 / max(@length, 1)).clamp(180, 700))
   while @position < @length {
+    // Bars glide from where they were last drawn, and a hidden tab draws nothing.
+    _ = await Window.next_frame()
     await sleep(pace)
     @shown = @position + 1
     jolt()
   }
-
-  @is_playing = false
 }
 
 action jolt() {
@@ -65,20 +64,20 @@ action jolt() {
 
 pub fn seek(to: Int) {
   jolt.stop()
+  run.stop()
   @has_cleared = true
-  @is_playing = false
   @shown = to.clamp(0, @length)
 }
 
 pub fn play() {
   seek(if @position == @length { 0 } else { @position })
-  @is_playing = true
+  run()
 }
 
-pub fn pause() { @is_playing = false }
+pub fn pause() { run.stop() }
 
 pub fn choose(chosen: Reel) {
   @reel = chosen
   seek(0)
-  play()
+  run()
 }
