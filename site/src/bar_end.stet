@@ -56,8 +56,7 @@ pub view BarEnd(move: Move) {
   }
 
   fn let_go(event: PointerEvent) {
-    held = @grip else return
-    if not held.is_tap(event.client_x, event.client_y) { @dragged_until = event.time_stamp }
+    if @grip?.is_drag == true { @dragged_until = event.time_stamp }
     @grip = none
   }
 

@@ -20,7 +20,8 @@ pub type Grip {
   anchor: F64,
   // The way that the bar has refused to go, which isn't tried again until the pointer eases off.
   stuck: Way? = none,
-  has_pushed: Bool = false,
+  // Letting go of a drag isn't a tap, even if it was too short to make a step.
+  pub readonly is_drag: Bool = false,
 }
 
 fn along(bar: Bar, x: F64, y: F64) -> F64 {
@@ -31,8 +32,16 @@ pub fn Grip.new(push: Move, pointer: Int, x: F64, y: F64) -> Grip {
   Grip { push, pointer, taken_at: (x, y), anchor: along(push.bar, x, y) }
 }
 
+fn Grip.has_strayed(self, x: F64, y: F64) -> Bool {
+  (dx, dy) = (x - @taken_at.0, y - @taken_at.1)
+  inward = along(@push.bar, dx, dy) * F64(@push.way.sign)
+  sideways = along(@push.bar, dy, dx)
+  inward <= -slip or sideways.abs() >= stride
+}
+
 // The next move that would bring the bar toward the pointer. Tell `answer` how it went.
 pub fn Grip.follow(edit self, x: F64, y: F64) -> Move? {
+  if @has_strayed(x, y) { @is_drag = true }
   pull = along(@push.bar, x, y) - @anchor
   if pull.abs() < stride / 4.0 { @stuck = none }
   way = if pull < 0.0 { Way.back } else { Way.forth }
@@ -41,15 +50,7 @@ pub fn Grip.follow(edit self, x: F64, y: F64) -> Move? {
 }
 
 pub fn Grip.answer(edit self, move: Move, has_slid: Bool) {
-  @has_pushed = true
+  @is_drag = true
   @stuck = if has_slid { none } else { move.way }
   if has_slid { @anchor += F64(move.way.sign) * stride }
-}
-
-// Whether letting go here is a tap. A drag isn't one, even if it was too short to make a step.
-pub fn Grip.is_tap(self, x: F64, y: F64) -> Bool {
-  (dx, dy) = (x - @taken_at.0, y - @taken_at.1)
-  inward = along(@push.bar, dx, dy) * F64(@push.way.sign)
-  sideways = along(@push.bar, dy, dx)
-  not @has_pushed and inward > -slip and sideways.abs() < stride
 }
