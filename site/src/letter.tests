@@ -31,3 +31,15 @@ test "someone who made no guesses isn't marked on them" {
   open_the_box(tab)
   expect tab.texts(css("dd")) == ["10", "10", "0", "0"]
 }
+
+test "ink that has corrected a wrong guess isn't crossed out" {
+  tab = open_quietly("/")
+  tab.type("Crossing", "F3")
+  for control in ["Bottom center: blank", "Push bar F left"] { tab.click(control) }
+  open_the_box(tab)
+  expect tab.is_visible("Bottom center: wood, felt") and tab.count(css(".mistake")) == 0
+  expect tab.texts(css("dd")).last() == "0 of 1"
+
+  tab.click("Ink what I've felt")
+  expect tab.is_visible("Bottom center: notch, suspected") and tab.count(css(".mistake")) == 1
+}
