@@ -33,8 +33,8 @@ pub var hint: List<Move>? = none
 live ink = if preferences.chosen.inks_what_is_felt { @attempt.felt() } else { Map() }
 pub live strokes = @sketch.under_ink(@ink)
 
-pub live mistakes: List<Square> = if @attempt.is_open {
-  @sketch.mistakes(@attempt.lock)
+pub live crossed_out: List<Square> = if @attempt.is_open {
+  @sketch.crossed_out(@ink, @attempt.lock)
 } else {
   []
 }

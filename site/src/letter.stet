@@ -9,7 +9,7 @@ view Figure(label: Str, value: Str) {
 pub view Letter() {
   live found = keepsake.inside(bench.design)
   live guesses = bench.sketch.guesses.size
-  live right = @guesses - bench.mistakes.size
+  live right = @guesses - bench.sketch.mistakes(bench.attempt.lock).size
 
   <section class="paper" aria-label="In the drawer">
     <h2>"Inside is {@found.title}, and a note."</h2>

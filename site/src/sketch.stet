@@ -28,3 +28,14 @@ pub fn Sketch.under_ink(self, ink: Map<Square, Mark>) -> Map<Square, Stroke> {
 pub fn Sketch.mistakes(self, lock: Lock) -> List<Square> {
   @guesses.keys().filter(square => @guesses.get(square) != (lock.mark_at(square) else :wood))
 }
+
+pub fn Sketch.crossed_out(self, ink: Map<Square, Mark>, lock: Lock) -> List<Square> {
+  // Ink is true, and then a square is crossed out exactly when the mark that shows on it is false.
+  claim every square: Square {
+    spec shown = if ink.has(square) { ink.get(square) } else { @guesses.get(square) }
+    spec untruth = if lock.mark_at(square) == :notch { Mark.wood } else { Mark.notch }
+    if ink.get(square) != untruth { result.has(square) == (shown == untruth) }
+  }
+
+  @mistakes(lock)
+}
