@@ -80,7 +80,7 @@ pub view Sheet(scene: Scene) {
       </div>
       <div>
         if bench.attempt.is_open {
-          <p>"Any wrong guesses are crossed out on the plan."</p>
+          <p>"Wrong guesses are inked over, or crossed out on the plan."</p>
         } else {
           <p>"Tap a square here to pencil a notch, and again for wood."</p>
         }

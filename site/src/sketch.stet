@@ -37,5 +37,5 @@ pub fn Sketch.crossed_out(self, ink: Map<Square, Mark>, lock: Lock) -> List<Squa
     if ink.get(square) != untruth { result.has(square) == (shown == untruth) }
   }
 
-  @mistakes(lock)
+  @mistakes(lock).filter(square => not ink.has(square))
 }
