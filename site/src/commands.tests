@@ -30,3 +30,9 @@ test "keys don't reach the box while the help is open" {
   tab.click("Back to the box")
   expect tab.texts(css(".tally")) == ["0 steps · 0 knocks"]
 }
+
+test "a bar can be chosen by the capital that's written on it" {
+  tab = open_tab("/")
+  tab.press("shift+f")
+  expect tab.is_focused("Push bar F right")
+}
