@@ -36,3 +36,21 @@ test "a bar can be chosen by the capital that's written on it" {
   tab.press("shift+f")
   expect tab.is_focused("Push bar F right")
 }
+
+fn after_pressing(keys: Str) -> (Text, Int?) {
+  tab = open_tab("/", browser: keys)
+  for control in ["Sound", "Push bar 1 up", "Push bar 2 down"] { tab.click(control) }
+  tab.focus("Sound")
+  tab.press(keys)
+  ends = List.filled_by(bars.bar_count, bar => css("#bar-{bar}-forth"))
+  (tab.screen(), ends.find_where(end => tab.is_focused(end)))
+}
+
+test "every letter that's a key does something, and the same as a capital" {
+  set_time_limit(120s)
+  untouched = after_pressing("q")
+  for command in general + for_bars[..bars.bars_each_way] {
+    plain = after_pressing(command.keys)
+    expect plain != untouched and after_pressing("shift+{command.keys}") == plain
+  }
+}
