@@ -25,7 +25,8 @@ const for_bars: List<Command<Action>> = List.filled_by(bars.bar_count, bar => {
 var listener = shortcuts.Listener()
 
 pub fn press(event: KeyEvent) {
-  chosen = @listener.press(event, general + for_bars) else return
+  // The bars are marked with capitals, so a player may well hold Shift.
+  chosen = @listener.press(KeyEvent { ..event, shift: false }, general + for_bars) else return
   match chosen {
     :choose(bar) => bar_end.focus(bar)
     :pull => _ = bench.act(:pull)
