@@ -9,10 +9,18 @@ import ./replay
 import ./replay_controls { ReplayControls }
 import ./report { Report, Tools }
 import ./sheet { Sheet, SheetOptions }
+import ./preferences
 
 // No handler starts a box over without asking, or saves without first looking for newer work.
 claim before bench.start_over() { dialog.confirm returned true }
 claim before bench.save() { bench.read_the_shelf called }
+
+claim never uses Storage.set except [
+  bench.save,
+  preferences.set_inking,
+  preferences.set_tracing_on_lid,
+  preferences.set_sound,
+]
 
 // A browser has no lock on its storage, but a player uses one tab at a time. So only the page's
 // controls save, and not the tasks that start with it, or news from another tab.

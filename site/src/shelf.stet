@@ -63,6 +63,14 @@ pub proof fn a_shelf_reads_back(shelf: Shelf) {
 }
 
 pub fn Shelf.work_on(self, design: Design) -> Work {
+  // It's blank only if the shelf has no work on this box.
+  claim result.design == design
+  claim if @works.any(work => work.design == design) {
+    @works.has(result)
+  } else {
+    result == Work { design }
+  }
+
   @works.first_where(work => work.design == design) else Work { design }
 }
 
@@ -72,6 +80,9 @@ pub fn Shelf.put(edit self, work: Work) {
   // The other boxes stay as they were, and in order. One only goes if there's no room for it.
   spec others = (old @works).filter(other => other.design != work.design)
   claim @works == [work] + others[..min(others.size, capacity - 1)]
+
+  // The player is promised forty boxes.
+  claim if others.size < 40 { @works == [work] + others }
 
   @works.retain(other => other.design != work.design)
   @works.insert(0, work)

@@ -6,6 +6,11 @@ pub data Sketch { guesses: Map<Square, Mark> = Map() }
 
 // Each touch of the pencil goes on from blank to notch, to wood, and to blank again.
 pub fn Sketch.pencil(edit self, square: Square) {
+  // It changes this square's mark, and rubs out no other.
+  claim every other: Square {
+    (@guesses.get(other) == (old @guesses).get(other)) == (other != square)
+  }
+
   match @guesses.get(square) {
     none => @guesses[square] = :notch
     some(:notch) => @guesses[square] = :wood
