@@ -10,13 +10,21 @@ A wooden puzzle box, in a web page. Twelve bars cross under its lid, locked toge
 
 It's written in Stet, whose pages are experimental. It has only been tried in Chromium.
 
+## Questions for the owner
+
+1. **Should all twelve bars be able to slide?** A bar that the maker's way doesn't use can never move, though the page's advice may suggest moving it. In the first 5,000 boxes of each grade, that's 3 to 7 bars of an apprentice box, up to 2 of a journeyman's, and none of a master's. Giving them play would change the boxes that links and saved games name.
+2. **Which box should a full shelf drop?** It drops the one that was touched longest ago, without asking, even if that's half solved and the rest are untouched. It could drop untouched boxes first.
+3. **Which guesses should be scored?** A guess that ink has corrected counts as wrong, and can only be changed with the ink turned off. Where there's no tooth, wood counts as right and a notch as wrong, though no push can tell them apart. Either kind could be left out.
+4. **Is one saved text enough for the whole shelf?** If two tabs are played at the same instant, a move can be lost. If part of the text is damaged, all of it is set aside, and the player isn't told. A record for each box would confine both to one box, but the page would have to wait for the records as it opens.
+
 ## How to play
 
 - **Pull the drawer.** A bar that's holding it trembles.
 - **Tap a bar's end** to push it one step, or **drag it** until a tooth stops it. Each bar has three stops. With a keyboard, type the bar's letter or number, and use the arrows.
 - **Use the tracing sheet.** Choose a crossing, and pencil notches or wood in its close-up. What your pushes have shown for certain is inked in for you, unless you turn that off. The sheet slides with the bars, and can be laid on the lid.
 - **Step back** reverses a step, and counts as one. **Hint** gives the next move of a shortest way in.
-- **Another box** makes a new one, about 10, 20 or 34 steps deep. A first visit starts with Apprentice box No. 1. The browser keeps your last 40 boxes as you left them, and the page's address names the box, so a friend can try the same one.
+- **Another box** makes a new one, about 10, 20 or 34 steps deep. A first visit starts with Apprentice box No. 1. The browser keeps your last 40 boxes as you left them, and the page's address names the box, so a friend can try the same one. A linked box is kept once you play it or press Another box.
+- **The replay** waits while its tab is hidden. Once the drawer is open, the sheet crosses out any wrong guess that ink hasn't covered.
 
 ## The rules that it keeps
 
@@ -36,30 +44,33 @@ These are proved, for every box and every run of pushes.
 | Step back's move always slides, and undoes the latest step that hasn't been undone. It only runs out at the start. | attempt.stet |
 | The search behind a hint finds a way that frees the drawer, and no way is shorter. | solver.stet |
 | An attempt and its pencil marks come back the same from what's saved of them, and a shelf reads back the same from its JSON. | attempt.stet, shelf.stet |
-| Putting a box on the shelf changes no other, and drops the one that was touched longest ago only if the shelf is full. | shelf.stet |
-| No handler starts a box over without a yes in a dialog, or saves without first reading the shelf again. | app.stet |
+| Putting a box on the shelf changes no other, and drops the one that was touched longest ago only if it has 40 others. Looking a box up gives its saved work, if there is any. | shelf.stet |
+| Start over needs a yes in a dialog. The shelf is saved in just one place, and only after a call to read it again. | app.stet |
 | Loading the page saves nothing, and nor does news from another tab. | app.stet |
 | Each square that's worked out as felt is true of the real lock. | attempt.stet |
+| A touch of the pencil changes its own square, and no other. Given true ink, a square is crossed out exactly when the mark on top is false. | sketch.stet |
 | In the drawings' measures, a tooth lies over the square that the rules say it's in. | layout.stet |
 
 Where the proofs stop:
 
 - Apart from app.stet's, they're about values. None says that the page passes the right ones to the rules, or draws their answers. Those in app.stet rely on Stet's experimental model of a page.
+- That reading the shelf again brings in another tab's work is only tested. So is that nothing but Start over blanks a box.
 - They cover calls that return. None says that making a box, or a search, ends without a panic.
 - What it means for a tooth to have room, or for a latch to be released, is defined in lock.stet. The claims and the code share those definitions, which are tested by example.
 
 These are only tested:
 
 - That a box gets made, has its grade's depth, teeth and latches, and is the one that it has always been. The tests try 100 boxes of each grade, and slow/every_box.sh tries all 299,997.
-- That just the blocker is seen to tremble, or is lit if motion is reduced; that the wood is solid until it's seen to clear; and that a replay's step ends before the next, and its slider doesn't glide. test/seen.mjs measures these in Chromium, on the first box.
+- That just the blocker is seen to tremble, or is lit if motion is reduced; that the wood is solid until it's seen to clear; that a replay's step ends before the next, and its slider doesn't glide; and that no control covers another. test/seen.mjs measures these in Chromium, on the first box.
 - That the page draws, saves and replays the game that was played. bench.tests plays seven games beside a plain model.
 - All else that the page draws and says, including the final figures, and that the ink leaves out nothing that was felt.
-- Dragging, the keys, the pencil, links, the browser's storage, and two tabs at once.
+- That a replay only steps on from a scene that has been drawn.
+- Taps and drags (test/gestures.mjs), the keys, the order of the pencil's marks, links, the browser's storage, and two tabs at once.
 - That a game outlasts a browser that's killed. test/crash.mjs takes away the storage that such a browser loses.
 
 Two things are checked as the page runs, wherever they aren't proved: that a search starts with every tooth in a notch, and that a replay's position is within its history.
 
-The sounds run in some tests, but nothing checks how they sound. A browser has no lock on its storage, so if two tabs are played at the same instant, a move in one of them can be lost.
+The sounds run in some tests, but nothing checks how they sound.
 
 ## The code
 
@@ -70,6 +81,8 @@ The sounds run in some tests, but nothing checks how they sound. A browser has n
 | State | bench, replay, preferences, commands, sound |
 | The box | box_view, bar_view, bar_end, drawer, lid, mechanism, keepsake, materials, shapes |
 | The rest of the page | app, masthead, report, sheet, tracing, close_up, letter, replay_controls, workshop, help |
+
+The shelf is in the storage area `:unsent`. One that an earlier version left in `:local` is used until the first save, and is never changed.
 
 A link or a saved game holds only a box's grade and number. So a change to maker.stet's choices changes everyone's boxes, and a saved game's pushes would then land on another lock. maker.tests pins three boxes in full and 300 by a fingerprint. Run slow/every_box.sh after a change to the maker, the puzzle or the solver.
 
