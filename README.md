@@ -46,7 +46,7 @@ These are proved, for every box and every run of pushes.
 | An attempt and its pencil marks come back the same from what's saved of them, and a shelf reads back the same from its JSON. | attempt.stet, shelf.stet |
 | Putting a box on the shelf changes no other, and drops the one that was touched longest ago only if it has 40 others. Looking a box up gives its saved work, if there is any. | shelf.stet |
 | Start over needs a yes in a dialog. The shelf is saved in just one place, and only after a call to read it again. | app.stet |
-| Loading the page saves nothing, and nor does news from another tab. | app.stet |
+| Resuming a box as the page loads saves nothing, and nor does news from another tab. | app.stet |
 | Each square that's worked out as felt is true of the real lock. | attempt.stet |
 | A touch of the pencil changes its own square, and no other. Given true ink, a square is crossed out exactly when the mark on top is false. | sketch.stet |
 | In the drawings' measures, a tooth lies over the square that the rules say it's in. | layout.stet |
@@ -54,7 +54,7 @@ These are proved, for every box and every run of pushes.
 Where the proofs stop:
 
 - Apart from app.stet's, they're about values. None says that the page passes the right ones to the rules, or draws their answers. Those in app.stet rely on Stet's experimental model of a page.
-- That reading the shelf again brings in another tab's work is only tested. So is that nothing but Start over blanks a box.
+- That reading the shelf again brings in another tab's work is only tested. So is that no view saves as it appears, and that nothing but Start over blanks a box.
 - They cover calls that return. None says that making a box, or a search, ends without a panic.
 - What it means for a tooth to have room, or for a latch to be released, is defined in lock.stet. The claims and the code share those definitions, which are tested by example.
 

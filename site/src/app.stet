@@ -5,14 +5,16 @@ import ./box_view { BoxView }
 import ./commands
 import ./letter { Letter }
 import ./masthead { Masthead }
+import ./preferences
 import ./replay
 import ./replay_controls { ReplayControls }
 import ./report { Report, Tools }
 import ./sheet { Sheet, SheetOptions }
-import ./preferences
 
-// No handler starts a box over without asking, or saves without first looking for newer work.
+// Start over always asks first.
 claim before bench.start_over() { dialog.confirm returned true }
+
+// The shelf is saved in just one place, and never without first looking for newer work.
 claim before bench.save() { bench.read_the_shelf called }
 
 claim never uses Storage.set except [
@@ -23,7 +25,7 @@ claim never uses Storage.set except [
 ]
 
 // A browser has no lock on its storage, but a player uses one tab at a time. So only the page's
-// controls save, and not the tasks that start with it, or news from another tab.
+// views save, and not a file's own tasks, or news from another tab.
 claim never uses Storage.set except [Page]
 
 view Page() {
