@@ -30,3 +30,24 @@ test "hints lead to the drawer, even after a wrong turn" {
   tab.click("Hint")
   expect player.report(tab) == "Try the drawer."
 }
+
+// In the first box, bars A, B, D, 4 and 5 never move. Bar 3 does, but not yet.
+test "the advice after a knock says whether the trembler can ever move" {
+  tab = open_quietly("/")
+  closed = "never moves in this box, so that way is closed for good."
+  for (push, advice) in [
+    ("A left", "A tooth meets wood at A5. Bar 5 {closed}"),
+    ("5 up", "A tooth meets wood at D5. Bar D {closed}"),
+    ("B left", "A tooth meets wood at B6. Moving bar 6 may line up a notch."),
+    ("F left", "A tooth meets wood at F3. Moving bar 3 may line up a notch."),
+  ] {
+    tab.click("Push bar {push}")
+    expect tab.texts(css(".advice")) == [advice]
+  }
+}
+
+test "the help says that some bars may never move" {
+  tab = open_quietly("/")
+  tab.click("How it works")
+  expect tab.has_text(css("dialog"), "Some bars may never move")
+}
