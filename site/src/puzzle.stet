@@ -1,6 +1,6 @@
 // A box is built backward. It starts open, with solid bars, and is closed one move at a time. Each
 // move cuts away just the wood that the teeth pass through, so undoing the moves always opens it.
-import ./bars { Crossing, Move, Pose, shifted }
+import ./bars { Bar, Crossing, Move, Pose, shifted }
 import ./lock { Latch, Lock, Tooth }
 
 // `closing[i]` leads from `poses[i]` to `poses[i + 1]`. The player gets the last pose.
@@ -81,4 +81,15 @@ pub fn Puzzle.opening(self) -> List<Move> {
 pub proof fn no_push_jams_the_box(lock: Lock, pose: Pose, way: [Move], move: Move) {
   require lock.fits(pose) and opens(lock, pose, way)
   claim if lock.push(pose, move) is :slides(next) { opens(lock, next, [move.reversed()] + way) }
+}
+
+// One of these pushes slides the bar, if they're made in turn. The others may be refused.
+spec fn slides(lock: Lock, pose: Pose, pushes: [Move], bar: Bar) -> Bool {
+  move = pushes.first() else return false
+  :slides(next) = lock.push(pose, move) else return slides(lock, pose, pushes[1..], bar)
+  move.bar == bar or slides(lock, next, pushes[1..], bar)
+}
+
+pub spec fn Puzzle.some_run_moves(self, bar: Bar) -> Bool {
+  any pushes: List<Move> { slides(@lock, @start(), pushes, bar) }
 }

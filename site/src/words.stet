@@ -1,6 +1,7 @@
 // What the page says about the things that happen to the box.
 import ./attempt { Outcome }
 import ./bars { Move, Square, Way, name }
+import ./puzzle { Puzzle }
 import ./sketch { Stroke }
 
 table way_name(is_lettered: Bool, way: Way) -> Str {
@@ -32,7 +33,16 @@ pub fn meaning(stroke: Stroke) -> Text {
   "{stroke.mark.name}, {if stroke.medium == :ink { "felt" } else { "suspected" }}"
 }
 
-pub fn advise(outcome: Outcome) -> Text {
+pub fn advise(outcome: Outcome, puzzle: Puzzle) -> Text {
+  // After a knock, it suggests a bar that some run of pushes moves, and rules out any other.
+  claim if outcome is :knocked(_, bar, _) {
+    if puzzle.some_run_moves(bar) {
+      result.ends_with("Moving bar {name(bar)} may line up a notch.")
+    } else {
+      result.ends_with("Bar {name(bar)} never moves in this box, so that way is closed for good.")
+    }
+  }
+
   match outcome {
     :slid(_) => "Pull the drawer whenever you think that it might be free."
     :knocked(_, blocker, square) => "A tooth meets wood at {square.crossing.name()}. Moving bar {name(blocker)} may line up a notch."
