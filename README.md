@@ -12,7 +12,6 @@ It's written in Stet, whose pages are experimental. It has only been tried in Ch
 
 ## Questions for the owner
 
-1. **Should all twelve bars be able to slide?** A bar that the maker's way doesn't use can never move, though the page's advice may suggest moving it. In the first 5,000 boxes of each grade, that's 3 to 7 bars of an apprentice box, up to 2 of a journeyman's, and none of a master's. Giving them play would change the boxes that links and saved games name.
 2. **Which box should a full shelf drop?** It drops the one that was touched longest ago, without asking, even if that's half solved and the rest are untouched. It could drop untouched boxes first.
 3. **Which guesses should be scored?** A guess that ink has corrected counts as wrong, and can only be changed with the ink turned off. Where there's no tooth, wood counts as right and a notch as wrong, though no push can tell them apart. Either kind could be left out.
 4. **Is one saved text enough for the whole shelf?** If two tabs are played at the same instant, a move can be lost. If part of the text is damaged, all of it is set aside, and the player isn't told. A record for each box would confine both to one box, but the page would have to wait for the records as it opens.
@@ -21,6 +20,7 @@ It's written in Stet, whose pages are experimental. It has only been tried in Ch
 
 - **Pull the drawer.** A bar that's holding it trembles.
 - **Tap a bar's end** to push it one step, or **drag it** until a tooth stops it. Each bar has three stops. With a keyboard, type the bar's letter or number, and use the arrows.
+- **Some bars may never move.** When one of those stops a push, the advice says so.
 - **Use the tracing sheet.** Choose a crossing, and pencil notches or wood in its close-up. What your pushes have shown for certain is inked in for you, unless you turn that off. The sheet slides with the bars, and can be laid on the lid.
 - **Step back** reverses a step, and counts as one. **Hint** gives the next move of a shortest way in.
 - **Another box** makes a new one, about 10, 20 or 34 steps deep. A first visit starts with Apprentice box No. 1. The browser keeps your last 40 boxes as you left them, and the page's address names the box, so a friend can try the same one. A linked box is kept once you play it or press Another box.
@@ -38,6 +38,7 @@ These are proved, for every box and every run of pushes.
 | Every box starts locked, and no way in is shorter than the maker's. | maker.stet |
 | Every move can be reversed, so no run of them can jam the box. Opening the drawer ends the attempt. | lock.stet, attempt.stet |
 | A bar is chosen to tremble exactly when something blocks a push or a pull, and it's a true blocker. If several are, it's one of them. | lock.stet, attempt.stet |
+| The advice after a knock suggests moving the trembler if some run of pushes from the start moves it, and otherwise says that it never moves. | puzzle.stet, words.stet |
 | A pull opens the drawer exactly when every latch is released. | attempt.stet |
 | The history has every push and pull, in order, with its true outcome. A refusal that's repeated at once is entered once. | attempt.stet |
 | A replay's scenes go by whole steps, from the start to where the bars are. A blocked deed in it has a trembler, which is a true blocker. | scene.stet |

@@ -46,6 +46,7 @@ pub view Help(on.close) {
       <b>"drag"</b>
       " it as far as it gives. Every move can be reversed, so you can never jam the box."
     </p>
+    <p>"Some bars may never move. If one of those stops a push, you'll be told."</p>
     <p>
       "The "
       <b>"tracing sheet"</b>

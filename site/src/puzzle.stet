@@ -1,6 +1,6 @@
 // A box is built backward. It starts open, with solid bars, and is closed one move at a time. Each
 // move cuts away just the wood that the teeth pass through, so undoing the moves always opens it.
-import ./bars { Bar, Crossing, Move, Pose, shifted }
+import ./bars { Bar, Crossing, Move, Pose, Stop, shifted }
 import ./lock { Latch, Lock, Tooth }
 
 // `closing[i]` leads from `poses[i]` to `poses[i + 1]`. The player gets the last pose.
@@ -9,6 +9,18 @@ pub type Puzzle { pub readonly lock: Lock, poses: List<Pose>, pub readonly closi
   claim every pose in @poses { @lock.fits(pose) }
   claim every i, move in @closing { shifted(@poses[i], move) == @poses[i + 1] }
   claim @lock.is_free(@poses[0])
+  // A bar that no closing move has touched has been cut no room to move.
+  claim every bar: Bar {
+    @closing.any(move => move.bar == bar)
+      or every tooth in @lock.teeth { is_pinned(tooth, bar, @poses[@closing.size][bar]) }
+  }
+
+// If the tooth is at one of the bar's crossings, it only has room with the bar at this stop.
+spec fn is_pinned(tooth: Tooth, bar: Bar, stop: Stop) -> Bool {
+  every pose: Pose {
+    if tooth.crossing.has(bar) and tooth.has_room(pose) { pose[bar] == stop }
+  }
+}
 
 fn cut(tooth: Tooth, pose: Pose) -> Tooth {
   claim result.has_room(pose)
@@ -66,10 +78,12 @@ pub spec fn opens(lock: Lock, pose: Pose, moves: [Move]) -> Bool {
 // The maker's own way in.
 pub fn Puzzle.opening(self) -> List<Move> {
   claim opens(@lock, @start(), result) and result.size == @closing.size
+  claim every move in @closing { result.has(move.reversed()) }
 
   var moves = List<Move>()
   for i, move in @closing {
     invariant opens(@lock, @poses[i], moves)
+    invariant every done in @closing[..i] { moves.has(done.reversed()) }
 
     moves.insert(0, move.reversed())
   }
@@ -92,4 +106,46 @@ spec fn slides(lock: Lock, pose: Pose, pushes: [Move], bar: Bar) -> Bool {
 
 pub spec fn Puzzle.some_run_moves(self, bar: Bar) -> Bool {
   any pushes: List<Move> { slides(@lock, @start(), pushes, bar) }
+}
+
+// The wood is only cut where the maker's way goes, so a tooth pins any bar that it doesn't use.
+pub fn Puzzle.can_ever_move(self, bar: Bar) -> Bool {
+  claim result == @some_run_moves(bar)
+
+  if @closing.any(move => move.bar == bar) {
+    proof a_way_in_slides_its_bars(@lock, @start(), @opening(), bar)
+    return true
+  }
+
+  if @lock.teeth.any(tooth => tooth.crossing.has(bar)) {
+    prove every pushes: List<Move> { not slides(@lock, @start(), pushes, bar) } by {
+      a_pinned_bar_never_slides(@lock, @start(), pushes, bar)
+    }
+
+    return false
+  }
+
+  spec push = Move { bar, way: if @start()[bar] == 0 { :forth } else { :back } }
+  prove slides(@lock, @start(), [push], bar)
+  true
+}
+
+proof fn a_way_in_slides_its_bars(lock: Lock, pose: Pose, way: [Move], bar: Bar) {
+  claim if opens(lock, pose, way) and way.any(move => move.bar == bar) {
+    slides(lock, pose, way, bar)
+  }
+
+  if way.first() is some(move) and lock.push(pose, move) is :slides(next) {
+    a_way_in_slides_its_bars(lock, next, way[1..], bar)
+  }
+}
+
+proof fn a_pinned_bar_never_slides(lock: Lock, pose: Pose, pushes: [Move], bar: Bar) {
+  require any tooth in lock.teeth { tooth.crossing.has(bar) and is_pinned(tooth, bar, pose[bar]) }
+  claim not slides(lock, pose, pushes, bar)
+
+  if pushes.first() is some(move) {
+    spec next = if lock.push(pose, move) is :slides(to) { to } else { pose }
+    a_pinned_bar_never_slides(lock, next, pushes[1..], bar)
+  }
 }

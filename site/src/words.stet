@@ -45,7 +45,15 @@ pub fn advise(outcome: Outcome, puzzle: Puzzle) -> Text {
 
   match outcome {
     :slid(_) => "Pull the drawer whenever you think that it might be free."
-    :knocked(_, blocker, square) => "A tooth meets wood at {square.crossing.name()}. Moving bar {name(blocker)} may line up a notch."
+    :knocked(_, blocker, square) => {
+      prospect = if puzzle.can_ever_move(blocker) {
+        "Moving bar {name(blocker)} may line up a notch."
+      } else {
+        "Bar {name(blocker)} never moves in this box, so that way is closed for good."
+      }
+
+      "A tooth meets wood at {square.crossing.name()}. {prospect}"
+    }
     :at_end(_) => "Each bar has three stops. Push its other end to send it back."
     :held(bar) => "Bar {name(bar)} lets go at one end of its travel. Tap or drag either end of it."
     :opened => "There's something inside."
