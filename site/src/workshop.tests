@@ -1,6 +1,10 @@
+import json
 import test_tabs { BrowserTab, TabStorageArea, css, open_tab, wait }
+import ./attempt { Deed }
+import ./bars { Move }
 import ./maker
 import ./player { open_quietly, open_the_box, report }
+import ./shelf { Guess, Shelf }
 
 with test_tabs
 
@@ -201,4 +205,66 @@ test "a link that opens in the background doesn't undo a step that's made meanwh
   after = loading.stored(:unsent, "shelf")
   if after != before { tab.store(:unsent, "shelf", after) }
   expect tally(tab) == "2 steps · 1 knock"
+}
+
+fn apprentice(number: Int) -> Work {
+  Work { design: maker.Design { grade: :apprentice, number: maker.Number(number) } }
+}
+
+// Latest first, it has Nos. 2 to 40 as `work_on` gives them, and then No. 1 with two steps.
+fn tab_with_full_shelf(work_on: fn(Int) -> Work) -> BrowserTab {
+  steps: List<Deed> = [:push(Move { bar: 11, way: :forth }), :push(Move { bar: 6, way: :back })]
+  works = List.filled_by(39, i => work_on(i + 2)) + [Work { ..apprentice(1), deeds: steps }]
+  tab = open_quietly("/")
+  tab.store(:unsent, "shelf", json.encode(Shelf { works }))
+  tab.visit("/")
+  expect title(tab) == "Apprentice box No. 2"
+  tab
+}
+
+// Has a new box made, and leaves the workshop open.
+fn expect_dropped(tab: BrowserTab, number: Int) {
+  tab.click("Another box")
+  (before, gone) = (tab.texts(css("dialog li span")), "Apprentice box No. {number}")
+  warnings = tab.texts(css("dialog .dropped"))
+  tab.click("New master box")
+  tab.click("Another box")
+  expect tab.texts(css("dialog li span")) == [title(tab)] + before.filter(it => it != gone)
+  expect warnings == ["The shelf is full, so a new box takes the place of {gone}."]
+}
+
+test "a full shelf drops its oldest untouched box, and keeps a half-solved one" {
+  tab = tab_with_full_shelf(apprentice)
+  expect_dropped(tab, 40)
+  tab.click(css("dialog li:last-child button"))
+  expect title(tab) == "Apprentice box No. 1" and tally(tab) == "2 steps · 0 knocks"
+}
+
+test "a box with just a pencil mark, a hint or a pull is begun, and isn't dropped as untouched" {
+  guess = Guess { square: bars.all_crossings[0].squares()[0], mark: :notch }
+  touched = each(
+    Work { ..apprentice(40), guesses: [guess] },
+    Work { ..apprentice(40), hints_taken: 1 },
+    Work { ..apprentice(40), deeds: [:pull] },
+  )
+
+  tab = tab_with_full_shelf(number => if number == 40 { touched } else { apprentice(number) })
+  expect_dropped(tab, 39)
+  expect tab.texts(css("dialog li small"))[37..] == ["untouched", "begun", "begun"]
+}
+
+test "with none untouched, a full shelf drops its oldest opened box, or else its oldest" {
+  has_opened = each(true, false)
+  tab = tab_with_full_shelf(number => {
+    Work { ..apprentice(number), deeds: [:pull], is_opened: has_opened and number is 10 | 20 }
+  })
+
+  expect_dropped(tab, if has_opened { 20 } else { 1 })
+}
+
+test "the workshop gives its rule for making room, and names no box while there is some" {
+  tab = open_quietly("/")
+  tab.click("Another box")
+  rule = "the oldest untouched box, or else the oldest opened one, or else the oldest of all."
+  expect tab.has_text(css("dialog"), rule) and tab.count(css("dialog .dropped")) == 0
 }
