@@ -40,6 +40,16 @@ pub fn Work.sketch(self) -> Sketch {
   Sketch { guesses: Map.of(@guesses, guess => (guess.square, guess.mark)) }
 }
 
+pub type Progress = untouched | begun | opened
+
+pub fn Work.progress(self) -> Progress {
+  // An untouched box has nothing to lose, since it would come back the same from its design alone.
+  claim (result == :untouched) == (self == Work { design: @design })
+  claim (result == :opened) == @is_opened
+
+  if @is_opened { :opened } else if @deeds.is_empty() { :untouched } else { :begun }
+}
+
 pub proof fn saved_work_comes_back(
   design: Design,
   puzzle: Puzzle,
@@ -83,6 +93,13 @@ pub fn Shelf.put(edit self, work: Work) {
 
   // The player is promised forty boxes.
   claim if others.size < 40 { @works == [work] + others }
+
+  // A half-solved box is never lost while an untouched or opened one could go instead.
+  claim every other in others {
+    if other.progress() == :begun and not @works.has(other) {
+      every i in 1..@works.size { @works[i].progress() == :begun }
+    }
+  }
 
   @works.retain(other => other.design != work.design)
   @works.insert(0, work)

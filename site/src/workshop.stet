@@ -2,7 +2,7 @@
 import widgets/dialog { Dialog }
 import ./bench
 import ./maker { Grade }
-import ./shelf { Work }
+import ./shelf
 
 view GradeButton(grade: Grade, on.choose) {
   <button class="grade" aria-label="New {grade.name} box" on.click={on.choose()}>
@@ -10,10 +10,6 @@ view GradeButton(grade: Grade, on.choose) {
     <small>"about {grade.steps} steps"</small>
     <small>"{grade.teeth} teeth, {Int(grade.latches).with_noun("latch", "latches")}"</small>
   </button>
-}
-
-fn progress(work: Work) -> Text {
-  if work.is_opened { "opened" } else if work.deeds.is_empty() { "untouched" } else { "begun" }
 }
 
 pub view Workshop(on.close) {
@@ -56,7 +52,7 @@ pub view Workshop(on.close) {
             }
           >
             <span>{work.design.title()}</span>
-            <small class.success={work.is_opened}>{progress(work)}</small>
+            <small class.success={work.is_opened}>{work.progress().name}</small>
           </button>
         </li>
       }

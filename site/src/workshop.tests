@@ -4,7 +4,7 @@ import ./attempt { Deed }
 import ./bars { Move }
 import ./maker
 import ./player { open_quietly, open_the_box, report }
-import ./shelf { Guess, Shelf }
+import ./shelf { Guess, Shelf, Work }
 
 with test_tabs
 
