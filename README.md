@@ -12,7 +12,6 @@ It's written in Stet, whose pages are experimental. It has only been tried in Ch
 
 ## Questions for the owner
 
-2. **Which box should a full shelf drop?** It drops the one that was touched longest ago, without asking, even if that's half solved and the rest are untouched. It could drop untouched boxes first.
 3. **Which guesses should be scored?** A guess that ink has corrected counts as wrong, and can only be changed with the ink turned off. Where there's no tooth, wood counts as right and a notch as wrong, though no push can tell them apart. Either kind could be left out.
 4. **Is one saved text enough for the whole shelf?** If two tabs are played at the same instant, a move can be lost. If part of the text is damaged, all of it is set aside, and the player isn't told. A record for each box would confine both to one box, but the page would have to wait for the records as it opens.
 
@@ -23,7 +22,8 @@ It's written in Stet, whose pages are experimental. It has only been tried in Ch
 - **Some bars may never move.** When one of those stops a push, the advice says so.
 - **Use the tracing sheet.** Choose a crossing, and pencil notches or wood in its close-up. What your pushes have shown for certain is inked in for you, unless you turn that off. The sheet slides with the bars, and can be laid on the lid.
 - **Step back** reverses a step, and counts as one. **Hint** gives the next move of a shortest way in.
-- **Another box** makes a new one, about 10, 20 or 34 steps deep. A first visit starts with Apprentice box No. 1. The browser keeps your last 40 boxes as you left them, and the page's address names the box, so a friend can try the same one. A linked box is kept once you play it or press Another box.
+- **Another box** makes a new one, about 10, 20 or 34 steps deep. A first visit starts with Apprentice box No. 1. The browser keeps 40 boxes on a shelf, as you left them, and the page's address names the box, so a friend can try the same one. A linked box is kept once you play it or press Another box.
+- **A full shelf** makes room by dropping its oldest untouched box, or else its oldest opened one, or else the oldest of all, and never the box that's being put there. Oldest means touched longest ago. A box with a push, a pull, a pencil mark or a hint isn't untouched. The workshop names the box that a new one would replace. A linked box takes its place by the same rule, but with no such warning.
 - **The replay** waits while its tab is hidden. Once the drawer is open, the sheet crosses out any wrong guess that ink hasn't covered.
 
 ## The rules that it keeps
@@ -45,7 +45,7 @@ These are proved, for every box and every run of pushes.
 | Step back's move always slides, and undoes the latest step that hasn't been undone. It only runs out at the start. | attempt.stet |
 | The search behind a hint finds a way that frees the drawer, and no way is shorter. | solver.stet |
 | An attempt and its pencil marks come back the same from what's saved of them, and a shelf reads back the same from its JSON. | attempt.stet, shelf.stet |
-| Putting a box on the shelf changes no other, and drops the one that was touched longest ago only if it has 40 others. Looking a box up gives its saved work, if there is any. | shelf.stet |
+| Putting a box on the shelf changes no other, and drops one only if it has 40 others: the oldest untouched, or else the oldest opened, or else the oldest. So a half-solved box never goes while an untouched or opened one could. Looking a box up gives its saved work, if there is any. | shelf.stet |
 | Start over needs a yes in a dialog. The shelf is saved in just one place, and only after a call to read it again. | app.stet |
 | Resuming a box as the page loads saves nothing, and nor does news from another tab. | app.stet |
 | Each square that's worked out as felt is true of the real lock. | attempt.stet |

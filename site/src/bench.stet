@@ -18,6 +18,7 @@ const first_design = Design { grade: :apprentice, number: 1 }
 live earlier = storage.slot("shelf", Shelf {}, on.outside_change: catch_up())
 live saved = storage.slot("shelf", @earlier.value, area: :unsent, on.outside_change: catch_up())
 pub live works = @saved.value.works
+pub live next_to_go = @saved.value.next_to_go().map(at => @works[at].design)
 
 pub var design = linked_design() else @works.first()?.design else first_design
 pub live puzzle = maker.build(@design)

@@ -40,14 +40,16 @@ pub fn Work.sketch(self) -> Sketch {
   Sketch { guesses: Map.of(@guesses, guess => (guess.square, guess.mark)) }
 }
 
-pub type Progress = untouched | begun | opened
+// A full shelf gives up its boxes in this order.
+pub type Progress = untouched | opened | begun
 
 pub fn Work.progress(self) -> Progress {
   // An untouched box has nothing to lose, since it would come back the same from its design alone.
   claim (result == :untouched) == (self == Work { design: @design })
   claim (result == :opened) == @is_opened
 
-  if @is_opened { :opened } else if @deeds.is_empty() { :untouched } else { :begun }
+  if @is_opened { return :opened }
+  if @deeds.is_empty() and @guesses.is_empty() and @hints_taken == 0 { :untouched } else { :begun }
 }
 
 pub proof fn saved_work_comes_back(
@@ -84,15 +86,36 @@ pub fn Shelf.work_on(self, design: Design) -> Work {
   @works.first_where(work => work.design == design) else Work { design }
 }
 
+// The place of the box that would go to make room for a new one, if the shelf is full.
+pub fn Shelf.next_to_go(self) -> Int? {
+  // It has the least to lose, and of those that have as little, it was touched longest ago.
+  claim (result is none) == (@works.size < 40)
+  claim if result is some(at) {
+    0 <= at < @works.size and every i, other in @works {
+      Int(@works[at].progress()) < Int(other.progress())
+        or (@works[at].progress() == other.progress() and at >= i)
+    }
+  }
+
+  if @works.size < capacity { return none }
+  @works.find_last_where(work => work.progress() == :untouched)
+    else @works.find_last_where(work => work.progress() == :opened)
+    else (@works.size - 1)
+}
+
 pub fn Shelf.put(edit self, work: Work) {
-  claim @work_on(work.design) == work
+  claim @works.first() == work and @work_on(work.design) == work
 
-  // The other boxes stay as they were, and in order. One only goes if there's no room for it.
+  // The player is promised forty boxes. The others stay as they were, and in order.
   spec others = (old @works).filter(other => other.design != work.design)
-  claim @works == [work] + others[..min(others.size, capacity - 1)]
-
-  // The player is promised forty boxes.
   claim if others.size < 40 { @works == [work] + others }
+  claim if others.size == 40 and (Shelf { works: others }).next_to_go() is some(at) {
+    @works == [work] + others[..at] + others[at + 1..]
+  }
+
+  // A shelf that was written by hand may start with more.
+  claim @works.size == min(others.size + 1, 40)
+  claim every i in 1..@works.size { others.has(@works[i]) }
 
   // A half-solved box is never lost while an untouched or opened one could go instead.
   claim every other in others {
@@ -102,8 +125,8 @@ pub fn Shelf.put(edit self, work: Work) {
   }
 
   @works.retain(other => other.design != work.design)
+  while @next_to_go() is some(at) { @works.remove(at) }
   @works.insert(0, work)
-  @works.truncate(capacity)
 }
 
 // The first box from this number on that isn't on the shelf already.

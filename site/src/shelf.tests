@@ -1,6 +1,6 @@
 fn master(number: maker.Number) -> Design { Design { grade: :master, number } }
 
-test "the shelf keeps each box once, and drops the one that was touched longest ago" {
+test "the shelf keeps each box once, and drops the untouched one that was put there longest ago" {
   var shelf = Shelf {}
   for number in 1..=capacity { shelf.put(Work { design: master(number) }) }
   shelf.put(Work { design: master(1), hints_taken: 3 })

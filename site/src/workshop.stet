@@ -39,8 +39,14 @@ pub view Workshop(on.close) {
         />
       }
     </div>
+    if bench.next_to_go is some(design) {
+      <p class="dropped">"The shelf is full, so a new box takes the place of {design.title()}."</p>
+    }
     <h3>"Or take one down from the shelf"</h3>
-    <p class="muted">"It keeps your last {shelf.capacity} boxes, just as you left them."</p>
+    <p class="muted">
+      "It keeps {shelf.capacity} boxes, just as you left them. To make room, it drops "
+      "the oldest untouched box, or else the oldest opened one, or else the oldest of all."
+    </p>
     <ul>
       for work in bench.works {
         <li>
