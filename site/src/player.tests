@@ -22,6 +22,10 @@ pub fn push(tab: BrowserTab, move: Move) {
 
 pub fn report(tab: BrowserTab) -> Text { tab.texts(css(".report")).join("") }
 
+pub fn title(tab: BrowserTab) -> Text { tab.texts(css("hgroup p")).join("") }
+
+pub fn tally(tab: BrowserTab) -> Text { tab.texts(css(".tally")).join("") }
+
 // The stop that each bar is drawn at, from A to F and then from 1 to 6.
 pub fn drawn_stops(tab: BrowserTab) -> Text {
   var stops = ""

@@ -3,14 +3,10 @@ import test_tabs { BrowserTab, TabStorageArea, css, open_tab, wait }
 import ./attempt { Deed }
 import ./bars { Move }
 import ./maker
-import ./player { open_quietly, open_the_box, report }
+import ./player { open_quietly, open_the_box, report, tally, title }
 import ./shelf { Guess, Shelf, Work }
 
 with test_tabs
-
-fn title(tab: BrowserTab) -> Text { tab.texts(css("hgroup p")).join("") }
-
-fn tally(tab: BrowserTab) -> Text { tab.texts(css(".tally")).join("") }
 
 fn begun_tab() -> BrowserTab {
   tab = open_quietly("/")
