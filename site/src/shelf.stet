@@ -69,9 +69,16 @@ pub proof fn saved_work_comes_back(
 // The latest work comes first.
 pub data Shelf { works: List<Work> = [] }
 Shelf is Json
+Work is Json
+
+// It's none if nothing can be read.
+pub fn Shelf.from_text(text: Str) -> Shelf? { json.try_decode<Shelf>(text) }
+
+pub fn is_damaged(text: Str) -> Bool { json.try_decode<Shelf>(text) is none }
 
 pub proof fn a_shelf_reads_back(shelf: Shelf) {
-  claim json.try_decode<Shelf>(json.encode(shelf)) == shelf
+  claim Shelf.from_text(json.encode(shelf)) == shelf
+  claim not is_damaged(json.encode(shelf))
 }
 
 pub fn Shelf.work_on(self, design: Design) -> Work {

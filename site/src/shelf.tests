@@ -14,3 +14,50 @@ test "the search for an unused number wraps round" {
   shelf = Shelf { works: [Work { design: master(maker.last_number) }] }
   expect shelf.unused(master(maker.last_number)) == master(1)
 }
+
+// Bytes go from somewhere in a text, and these pieces take their place.
+type Piece = opener | closer | quote | bracket | comma | digit | letter | accent
+type Damage { at: u16, size: u8, pieces: List<Piece> }
+
+const spellings: [Str; 8] = [`{`, `}`, `"`, `]`, `,`, `9`, `x`, `é`]
+
+fn Damage.done_to(self, text: Str) -> Text {
+  from = Int(@at) % (text.size + 1)
+  junk = @pieces.map(piece => Text(spellings[Int(piece)])).join("")
+  "{text[..from]}{junk}{text[min(from + @size, text.size)..]}"
+}
+
+// The shelf has all of these in order, and is known to be damaged if it has fewer than it did.
+fn expect_kept(text: Str, intact: [Work], size_before: Int) {
+  shelf = Shelf.from_text(text) else Shelf {}
+  var left = shelf.works[..]
+  for work in intact {
+    expect left.has(work)
+    left = left[(left.find(work) else 0) + 1..]
+  }
+
+  expect shelf.works.size == size_before or is_damaged(text)
+}
+
+test "damage to some entries loses no other, and a loss is never silent" (
+  entries: List<(Work, Damage?)>,
+) {
+  texts = entries.map(((work, damage)) => damage?.done_to(json.encode(work)) else json.encode(work))
+  intact = entries.filter(entry => entry.1 is none).map(entry => entry.0)
+  expect_kept(`{"works":[` + texts.join(",") + `]}`, intact, texts.count(text => text != ""))
+}
+
+test "damage around the entries loses none" (works: List<Work>, head: Damage, tail: Damage) {
+  entries = works.map(work => json.encode(work)).join(",")
+  expect_kept(head.done_to(`{"works":[`) + entries + tail.done_to(`]}`), works, works.size)
+}
+
+test "a text that's cut short keeps every entry that it has in full" {
+  works = [1, 2, 3].map(number => Work { design: master(maker.Number(number)), deeds: [:pull] })
+  text = json.encode(Shelf { works })
+  for size in 0..text.size {
+    whole = works.filter(work => text[..size].contains(json.encode(work)))
+    expect (Shelf.from_text(text[..size]) else Shelf {}).works == whole
+    expect is_damaged(text[..size])
+  }
+}
