@@ -13,7 +13,6 @@ It's written in Stet, whose pages are experimental. It has only been tried in Ch
 ## Questions for the owner
 
 3. **Which guesses should be scored?** A guess that ink has corrected counts as wrong, and can only be changed with the ink turned off. Where there's no tooth, wood counts as right and a notch as wrong, though no push can tell them apart. Either kind could be left out.
-4. **Is one saved text enough for the whole shelf?** If two tabs are played at the same instant, a move can be lost. If part of the text is damaged, all of it is set aside, and the player isn't told. A record for each box would confine both to one box, but the page would have to wait for the records as it opens.
 
 ## How to play
 
@@ -24,6 +23,8 @@ It's written in Stet, whose pages are experimental. It has only been tried in Ch
 - **Step back** reverses a step, and counts as one. **Hint** gives the next move of a shortest way in.
 - **Another box** makes a new one, about 10, 20 or 34 steps deep. A first visit starts with Apprentice box No. 1. The browser keeps 40 boxes on a shelf, as you left them, and the page's address names the box, so a friend can try the same one. A linked box is kept once you play it or press Another box.
 - **A full shelf** makes room by dropping its oldest untouched box, or else its oldest opened one, or else the oldest of all, and never the box that's being put there. Oldest means touched longest ago. A box with a push, a pull, a pencil mark or a hint isn't untouched. The workshop names the box that a new one would replace. A linked box takes its place by the same rule, but with no such warning.
+- **If the saved shelf is damaged,** every entry that can be read is kept, in order, and a notice says that some work couldn't be. It stays until the next push, pull or change of box.
+- **Two tabs** share the shelf. If both are played at the same instant, a move can be lost.
 - **The replay** waits while its tab is hidden. Once the drawer is open, the sheet crosses out any wrong guess that ink hasn't covered.
 
 ## The rules that it keeps
@@ -44,7 +45,7 @@ These are proved, for every box and every run of pushes.
 | A replay's scenes go by whole steps, from the start to where the bars are. A blocked deed in it has a trembler, which is a true blocker. | scene.stet |
 | Step back's move always slides, and undoes the latest step that hasn't been undone. It only runs out at the start. | attempt.stet |
 | The search behind a hint finds a way that frees the drawer, and no way is shorter. | solver.stet |
-| An attempt and its pencil marks come back the same from what's saved of them, and a shelf reads back the same from its JSON. | attempt.stet, shelf.stet |
+| An attempt and its pencil marks come back the same from what's saved of them, and a shelf that has work on it reads back the same from its JSON, and isn't called damaged. | attempt.stet, shelf.stet |
 | Putting a box on the shelf changes no other, and drops one only if it has 40 others: the oldest untouched, or else the oldest opened, or else the oldest. So a half-solved box never goes while an untouched or opened one could. Looking a box up gives its saved work, if there is any. | shelf.stet |
 | Start over needs a yes in a dialog. The shelf is saved in just one place, and only after a call to read it again. | app.stet |
 | Resuming a box as the page loads saves nothing, and nor does news from another tab. | app.stet |
@@ -65,6 +66,7 @@ These are only tested:
 - That just the blocker is seen to tremble, or is lit if motion is reduced; that the wood is solid until it's seen to clear; that a replay's step ends before the next, and its slider doesn't glide; and that no control covers another. test/seen.mjs measures these in Chromium, on the first box.
 - That the page draws, saves and replays the game that was played. bench.tests plays seven games beside a plain model.
 - All else that the page draws and says, including the final figures, and that the ink leaves out nothing that was felt.
+- That damage to a saved shelf loses no entry that it didn't touch, and that the loss of one is reported. shelf.tests damages generated shelves. Damage that leaves a valid entry, such as one digit for another, can't be noticed.
 - That a replay only steps on from a scene that has been drawn.
 - Taps and drags (test/gestures.mjs), the keys, the order of the pencil's marks, links, the browser's storage, and two tabs at once.
 - That a game outlasts a browser that's killed. test/crash.mjs takes away the storage that such a browser loses.
@@ -81,10 +83,10 @@ The sounds run in some tests, but nothing checks how they sound.
 | Only for proofs and tests | solver_proof, inspection |
 | State | bench, replay, preferences, commands, sound |
 | The box | box_view, bar_view, bar_end, drawer, lid, mechanism, keepsake, materials, shapes |
-| The rest of the page | app, masthead, report, sheet, tracing, close_up, letter, replay_controls, workshop, help |
+| The rest of the page | app, masthead, report, notices, sheet, tracing, close_up, letter, replay_controls, workshop, help |
 
-The shelf is in the storage area `:unsent`. One that an earlier version left in `:local` is used until the first save, and is never changed.
+The shelf is in the storage area `:unsent`. One that an earlier version left in `:local` is used until the first save, and is never changed. A damaged text is copied aside at the next save, to "shelf.unread" if none of it could be read, and otherwise to "shelf.replaced".
 
 A link or a saved game holds only a box's grade and number. So a change to maker.stet's choices changes everyone's boxes, and a saved game's pushes would then land on another lock. maker.tests pins three boxes in full and 300 by a fingerprint. Run slow/every_box.sh after a change to the maker, the puzzle or the solver.
 
-The page uses Stet's look, icons, dialog, shortcuts and tooltips. It leaves out three parts that might seem to fit. extra/undo restores an old value, where a step back here is a real move that the replay shows. widgets/tabs needs a panel for each choice, and the two replays share one box. widgets/toasts would take away a report that the player is still thinking about.
+The page uses Stet's look, icons, dialog, shortcuts and tooltips. It leaves out three parts that might seem to fit. extra/undo restores an old value, where a step back here is a real move that the replay shows. widgets/tabs needs a panel for each choice, and the two replays share one box. widgets/toasts would take away a report that the player is still thinking about, or a notice before its time.

@@ -5,6 +5,7 @@ import ./box_view { BoxView }
 import ./commands
 import ./letter { Letter }
 import ./masthead { Masthead }
+import ./notices { Notices }
 import ./preferences
 import ./replay
 import ./replay_controls { ReplayControls }
@@ -34,6 +35,7 @@ view Page() {
     <div class="stage"><BoxView scene={replay.scene} is_clear={replay.is_clear}/></div>
     <div class="desk">
       <Report scene={replay.scene}/>
+      <Notices/>
       if bench.attempt.is_open {
         <ReplayControls/>
         <Letter/>

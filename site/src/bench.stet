@@ -4,6 +4,7 @@ import storage
 import ./attempt { Attempt, Deed, Outcome }
 import ./bars { Crossing, Move, Square }
 import ./maker { Design, Grade }
+import ./notices
 import ./preferences
 import ./scene { Scene }
 import ./shelf { Shelf, Work }
@@ -15,8 +16,21 @@ const first_design = Design { grade: :apprentice, number: 1 }
 
 // The shelf is kept in :unsent, which outlasts a killed browser. Until it's first saved there, it's
 // whatever an earlier version of the page left in :local.
-live earlier = storage.slot("shelf", Shelf {}, on.outside_change: catch_up())
-live saved = storage.slot("shelf", @earlier.value, area: :unsent, on.outside_change: catch_up())
+live earlier = storage.slot(
+  "shelf",
+  Shelf {},
+  from_text: Shelf.from_text,
+  on.outside_change: catch_up(),
+)
+
+live saved = storage.slot(
+  "shelf",
+  @earlier.value,
+  from_text: Shelf.from_text,
+  area: :unsent,
+  on.outside_change: catch_up(),
+)
+
 pub live works = @saved.value.works
 pub live next_to_go = @saved.value.next_to_go().map(at => @works[at].design)
 
@@ -46,6 +60,13 @@ fn linked_design() -> Design? { Design.from_code(try router.query("box")) }
 
 task resume { bring_out(@design) }
 
+// A slot doesn't call `catch_up` for a text that it can read nothing of.
+task watch_for_damage {
+  restart on @saved.is_unreadable, @earlier.is_unreadable
+
+  look_for_damage()
+}
+
 // The box shakes for as long as this runs.
 action jolt() {
   restart if running
@@ -53,8 +74,14 @@ action jolt() {
   await sleep(500ms)
 }
 
+// The notices go before the shelf is read, so that any damage that's found there is still reported.
 pub fn act(deed: Deed) -> ignorable Outcome? {
+  notices.clear()
   read_the_shelf()
+  carry_out(deed)
+}
+
+fn carry_out(deed: Deed) -> ignorable Outcome? {
   outcome = try @attempt.act(deed)
   if outcome is :knocked(_, _, square) { @close_up = square.crossing }
   @hint = none
@@ -65,8 +92,9 @@ pub fn act(deed: Deed) -> ignorable Outcome? {
 }
 
 pub fn step_back() {
+  if @attempt.step_back() is not none { notices.clear() }
   read_the_shelf()
-  if @attempt.step_back() is some(move) { act(:push(move)) }
+  if @attempt.step_back() is some(move) { carry_out(:push(move)) }
 }
 
 pub fn ask_for_hint() {
@@ -94,6 +122,7 @@ fn bring_out(chosen: Design) {
 }
 
 pub fn take_down(chosen: Design) {
+  if chosen != @design { notices.clear() }
   bring_out(chosen)
   save()
 }
@@ -128,15 +157,25 @@ fn work_so_far() -> Work { Work.of(@design, @attempt, @sketch, @hints_taken) }
 
 // A tab that was frozen can miss another's save. So whatever leads to a save begins with this, or
 // it would write an old game over a newer one. If there's news, the slot calls `catch_up` at once.
-fn read_the_shelf() { @saved.read_again() }
+fn read_the_shelf() {
+  was_unreadable = @saved.is_unreadable
+  @saved.read_again()
+  if @saved.is_unreadable and not was_unreadable { notices.raise(:lost_work) }
+}
 
 fn save() {
   work = work_so_far()
   @saved.change(it => it.put(work))
 }
 
+fn look_for_damage() {
+  text = Storage.get(:unsent, "shelf") else Storage.get(:local, "shelf") else return
+  if shelf.is_damaged(text) { notices.raise(:lost_work) }
+}
+
 // Another tab has saved, and it may have the same box on its bench.
 fn catch_up() {
+  look_for_damage()
   work = @works.first_where(it => it.design == @design) else return
   if work != work_so_far() { lay_out(work) }
 }

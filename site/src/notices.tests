@@ -46,3 +46,52 @@ test "a shelf that can't be read at all is reported, and gives a fresh box" {
   tab.reload()
   expect notices(tab).is_empty()
 }
+
+test "the notice stays through all but a push, a pull or a change of box" {
+  tab = open_with(:unsent, damaged_shelf)
+  for control in [
+    "Hint",
+    "Top left: blank",
+    "Sound",
+    "Sound",
+    "Another box",
+    css("dialog li:first-child button"),
+  ] {
+    tab.click(control)
+    expect notices(tab) == [lost_work]
+  }
+
+  if each(false, true) {
+    tab.click(each("Push bar A left", "Pull the drawer", "Step back"))
+  } else {
+    tab.click("Another box")
+    tab.click(each("New apprentice box", css("dialog li:last-child button")))
+  }
+
+  expect notices(tab).is_empty()
+}
+
+test "damage that's done while the page is open is reported before it's written over" {
+  tab = open_quietly("/")
+  tab.click("Push bar 6 down")
+  is_heard = each(true, false)
+  tab.store(:unsent, "shelf", each(damaged_shelf, "sawdust"), is_heard: is_heard)
+  if not is_heard { tab.click(each("Hint", "Push bar 2 up", "Step back")) }
+  expect notices(tab) == [lost_work]
+}
+
+test "the notice goes even if nothing can be saved" {
+  tab = open_with(each(TabStorageArea.unsent, TabStorageArea.local), each(damaged_shelf, "sawdust"))
+  tab.set_storage_full(true)
+  for control in ["Pull the drawer", "Push bar F left"] {
+    tab.click(control)
+    expect notices(tab).is_empty()
+  }
+}
+
+test "a damaged text is set aside when it's written over" {
+  (text, key) = each((damaged_shelf, "shelf.replaced"), ("sawdust", "shelf.unread"))
+  tab = open_with(:unsent, text)
+  tab.click("Pull the drawer")
+  expect tab.stored(:unsent, key) == text
+}

@@ -71,14 +71,49 @@ pub data Shelf { works: List<Work> = [] }
 Shelf is Json
 Work is Json
 
-// It's none if nothing can be read.
-pub fn Shelf.from_text(text: Str) -> Shelf? { json.try_decode<Shelf>(text) }
+// Damage to the name "works" leaves good JSON, which would pass for an empty shelf.
+fn read_whole(text: Str) -> Shelf? {
+  shelf = try json.try_decode<Shelf>(text)
+  if shelf.works.is_empty() and not salvage(text).is_empty() { none } else { shelf }
+}
 
-pub fn is_damaged(text: Str) -> Bool { json.try_decode<Shelf>(text) is none }
+// Every entry that can still be read, in order. An entry's own braces pair up whatever has happened
+// around it, so this finds it even in a text that's no longer JSON.
+fn salvage(text: Str) -> List<Work> {
+  var works = List<Work>(), openings = List<Int>()
+  for at, byte in text.bytes {
+    if byte == '{' { openings.push(at) }
+    if byte == '}' and openings.pop() is some(from) {
+      if json.try_decode<Work>(text[from..at + 1]) is some(work) { works.push(work) }
+    }
+  }
+
+  works
+}
+
+// It's none if nothing can be read.
+pub fn Shelf.from_text(text: Str) -> Shelf? {
+  // A saved shelf that has work on it is read just as it was written.
+  claim if json.try_decode<Shelf>(text) is some(whole) and not whole.works.is_empty() {
+    result == whole
+  }
+
+  if read_whole(text) is some(shelf) { return shelf }
+  works = salvage(text)
+  if works.is_empty() { none } else { Shelf { works } }
+}
+
+pub fn is_damaged(text: Str) -> Bool {
+  claim match json.try_decode<Shelf>(text) {
+    some(whole) => whole.works.is_empty() or not result
+    none => result
+  }
+
+  read_whole(text) is none
+}
 
 pub proof fn a_shelf_reads_back(shelf: Shelf) {
-  claim Shelf.from_text(json.encode(shelf)) == shelf
-  claim not is_damaged(json.encode(shelf))
+  claim json.try_decode<Shelf>(json.encode(shelf)) == shelf
 }
 
 pub fn Shelf.work_on(self, design: Design) -> Work {

@@ -61,3 +61,8 @@ test "a text that's cut short keeps every entry that it has in full" {
     expect is_damaged(text[..size])
   }
 }
+
+test "an empty shelf isn't damaged" {
+  text = each(`{"works":[]}`, `{ "works": [] }`, `{}`)
+  expect Shelf.from_text(text) == Shelf {} and not is_damaged(text)
+}

@@ -1,0 +1,1 @@
+p { margin: 0; padding-block: 0.35rem }
