@@ -4,6 +4,7 @@ import ./player { open_quietly, tally, title }
 with test_tabs
 
 const lost_work = "Some saved work couldn't be read."
+const bad_link = "That link doesn't name a box."
 
 // There's no bar 99.
 const damaged_shelf = `{"works":[{"design":{"grade":"apprentice","number":1},`
@@ -94,4 +95,19 @@ test "a damaged text is set aside when it's written over" {
   tab = open_with(:unsent, text)
   tab.click("Pull the drawer")
   expect tab.stored(:unsent, key) == text
+}
+
+test "a link that names no box says so, and gives the first on a first visit" {
+  tab = open_quietly(each("/?box=Master-5", "/?box=master-100000"))
+  expect title(tab) == "Apprentice box No. 1" and notices(tab) == [bad_link]
+  expect tab.stored(:unsent, "shelf") is none
+
+  tab.click("Hint")
+  expect notices(tab) == [bad_link]
+  tab.click("Push bar 6 down")
+  expect notices(tab).is_empty()
+}
+
+test "a good link, or none, gives no notice" {
+  expect notices(open_quietly(each("/?box=master-5", "/", "/?from=friend"))).is_empty()
 }
