@@ -111,3 +111,16 @@ test "a link that names no box says so, and gives the first on a first visit" {
 test "a good link, or none, gives no notice" {
   expect notices(open_quietly(each("/?box=master-5", "/", "/?from=friend"))).is_empty()
 }
+
+// The shelf's latest box is Apprentice No. 1, and it's damaged, so that both notices can show.
+test "any link gives either the box that it names, or the latest one and a notice" {
+  set_time_limit(120s)
+  grade = each("apprentice", "Apprentice", "")
+  number = each("-2", "-0", "-2x", "")
+  tab = open_with(:unsent, damaged_shelf, address: "/?box={grade}{number}")
+  if grade == "apprentice" and number == "-2" {
+    expect title(tab) == "Apprentice box No. 2" and notices(tab) == [lost_work]
+  } else {
+    expect tally(tab) == "2 steps · 0 knocks" and notices(tab) == [lost_work, bad_link]
+  }
+}
