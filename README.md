@@ -23,7 +23,7 @@ It's written in Stet, whose pages are experimental. It has only been tried in Ch
 - **Step back** reverses a step, and counts as one. **Hint** gives the next move of a shortest way in.
 - **Another box** makes a new one, about 10, 20 or 34 steps deep. A first visit starts with Apprentice box No. 1. The browser keeps 40 boxes on a shelf, as you left them, and the page's address names the box, so a friend can try the same one. A linked box is kept once you play it or press Another box.
 - **A full shelf** makes room by dropping its oldest untouched box, or else its oldest opened one, or else the oldest of all, and never the box that's being put there. Oldest means touched longest ago. A box with a push, a pull, a pencil mark or a hint isn't untouched. The workshop names the box that a new one would replace. A linked box takes its place by the same rule, but with no such warning.
-- **If the saved shelf is damaged,** every entry that can be read is kept, in order, and a notice says that some work couldn't be. It stays until the next push, pull or change of box.
+- **If the saved shelf is damaged,** every entry that can be read is kept, in order, and a notice says that some work couldn't be. **A link that names no box** gives your latest one, or the first, and a notice too. Each notice stays until the next push, pull or change of box.
 - **Two tabs** share the shelf. If both are played at the same instant, a move can be lost.
 - **The replay** waits while its tab is hidden. Once the drawer is open, the sheet crosses out any wrong guess that ink hasn't covered.
 

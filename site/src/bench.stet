@@ -58,7 +58,10 @@ pub live scene = Scene.after(@attempt, @attempt.history.size, jolt.running)
 
 fn linked_design() -> Design? { Design.from_code(try router.query("box")) }
 
-task resume { bring_out(@design) }
+task resume {
+  if router.query("box") is not none and linked_design() is none { notices.raise(:bad_link) }
+  bring_out(@design)
+}
 
 // A slot doesn't call `catch_up` for a text that it can read nothing of.
 task watch_for_damage {

@@ -2,6 +2,7 @@
 
 pub table Notice | words: Str {
   lost_work      | "Some saved work couldn't be read."
+  bad_link       | "That link doesn't name a box."
 }
 
 var raised = Set<Notice>()
