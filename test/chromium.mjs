@@ -145,7 +145,7 @@ export async function openSite(folder) {
     await tell("Emulation.setDeviceMetricsOverride", {
       width, height, deviceScaleFactor: 1, mobile: false,
     });
-    await tell("Storage.clearDataForOrigin", { origin, storageTypes: lost });
+    if (lost) await tell("Storage.clearDataForOrigin", { origin, storageTypes: lost });
     await tell("Emulation.setEmulatedMedia", {
       features: [{ name: "prefers-reduced-motion", value: motion }],
     });
