@@ -69,6 +69,7 @@ These are only tested:
 - That damage to a saved shelf loses no entry that it didn't touch, and that the loss of one is reported. shelf.tests damages generated shelves. Damage that leaves a valid entry, such as one digit for another, can't be noticed.
 - That a replay only steps on from a scene that has been drawn.
 - Taps and drags (test/gestures.mjs), the keys, the order of the pencil's marks, links, the browser's storage, and two tabs at once.
+- That the game plays and saves the same, whichever call of the browser's Web Audio fails (test/sound.mjs).
 - That a game outlasts a browser that's killed. test/crash.mjs takes away the storage that such a browser loses.
 
 Two things are checked as the page runs, wherever they aren't proved: that a search starts with every tooth in a notch, and that a replay's position is within its history.

@@ -16,12 +16,8 @@ const first_design = Design { grade: :apprentice, number: 1 }
 
 // The shelf is kept in :unsent, which outlasts a killed browser. Until it's first saved there, it's
 // whatever an earlier version of the page left in :local.
-live earlier = storage.slot(
-  "shelf",
-  Shelf {},
-  from_text: Shelf.from_text,
-  on.outside_change: catch_up(),
-)
+live earlier =
+  storage.slot("shelf", Shelf {}, from_text: Shelf.from_text, on.outside_change: catch_up())
 
 live saved = storage.slot(
   "shelf",

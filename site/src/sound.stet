@@ -37,27 +37,34 @@ fn tones_for(outcome: Outcome) -> List<Tone> {
 // A browser allows sound only after a click or a key press, so this is made for the first sound.
 var audio: AudioContext? = none
 
+// What the browser throws is a panic, which would undo the push, unless that very call has a catch.
+// A tone only reaches the speaker once the rest has worked.
 fn ring(context: AudioContext, tone: Tone) {
   start = context.current_time + tone.delay
-  (source, level) = (OscillatorNode(context, frequency: tone.pitch), GainNode(context))
-  level.gain.set_value_at_time(tone.volume, start)
-  level.gain.exponential_ramp_to_value_at_time(0.001, start + tone.length)
-  source.connect(level)
-  level.connect(context.destination)
-  source.start(start)
-  source.stop(start + tone.length)
+  source = OscillatorNode(context, frequency: tone.pitch) catch _ { return }
+  level = GainNode(context) catch _ { return }
+  level.gain.set_value_at_time(tone.volume, start) catch _ { return }
+  level.gain.exponential_ramp_to_value_at_time(0.001, start + tone.length) catch _ { return }
+  source.start(start) catch _ { return }
+  source.stop(start + tone.length) catch _ { return }
+  source.connect(level) catch _ { return }
+  level.connect(context.destination) catch _ { return }
 }
 
 // A finger's press doesn't count as a click, so a context that was made for one starts out asleep.
 action wake(context: AudioContext) {
   restart if running
 
-  await context.resume()
+  await context.resume() catch _ { return }
 }
 
+// If the browser refuses, the game goes on in silence.
 pub fn play(outcome: Outcome) {
   if not preferences.chosen.has_sound { return }
-  if @audio is none and window.supports("AudioContext") { @audio = AudioContext() }
+  if @audio is none and window.supports("AudioContext") {
+    @audio = AudioContext() catch _ { return }
+  }
+
   context = @audio else return
   if context.state == :suspended { wake(context) }
   for tone in tones_for(outcome) { ring(context, tone) }
