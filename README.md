@@ -51,11 +51,12 @@ These are proved, for every box and every run of pushes.
 | Resuming a box as the page loads saves nothing, and nor does news from another tab. | app.stet |
 | Each square that's worked out as felt is true of the real lock. | attempt.stet |
 | A touch of the pencil changes its own square, and no other. Given true ink, a square is crossed out exactly when the mark on top is false. | sketch.stet |
+| Every push and pull that the box answers is passed on to be sounded. Each outcome has some tones, and a trembler's note is among them. | bench.stet, sound.stet |
 | In the drawings' measures, a tooth lies over the square that the rules say it's in. | layout.stet |
 
 Where the proofs stop:
 
-- Apart from app.stet's, they're about values. None says that the page passes the right ones to the rules, or draws their answers. Those in app.stet rely on Stet's experimental model of a page.
+- Apart from app.stet's and bench.stet's, they're about values. None says that the page passes the right ones to the rules, or draws their answers. Those in app.stet and bench.stet rely on Stet's experimental model of a page.
 - That reading the shelf again brings in another tab's work is only tested. So is that no view saves as it appears, and that nothing but Start over blanks a box.
 - They cover calls that return. None says that making a box, or a search, ends without a panic.
 - What it means for a tooth to have room, or for a latch to be released, is defined in lock.stet. The claims and the code share those definitions, which are tested by example.
@@ -69,12 +70,12 @@ These are only tested:
 - That damage to a saved shelf loses no entry that it didn't touch, and that the loss of one is reported. shelf.tests damages generated shelves. Damage that leaves a valid entry, such as one digit for another, can't be noticed.
 - That a replay only steps on from a scene that has been drawn.
 - Taps and drags (test/gestures.mjs), the keys, the order of the pencil's marks, links, the browser's storage, and two tabs at once.
-- That the game plays and saves the same, whichever call of the browser's Web Audio fails (test/sound.mjs).
+- That those tones reach the speaker while sound is on, that none starts while it's off, and that the game plays and saves the same whichever call of the browser's Web Audio fails (test/sound.mjs).
 - That a game outlasts a browser that's killed. test/crash.mjs takes away the storage that such a browser loses.
 
 Two things are checked as the page runs, wherever they aren't proved: that a search starts with every tooth in a notch, and that a replay's position is within its history.
 
-The sounds run in some tests, but nothing checks how they sound.
+The tests hear which notes are played, but not how loud they are or how they sound.
 
 ## The code
 

@@ -11,6 +11,75 @@ after(page.close);
 
 const tally = () => page.run(() => document.querySelector(".tally").textContent);
 
+// This runs in the page. `hear` gives the pitch of each tone that has been played since it was last
+// called, if it's wired to the speaker.
+function listen() {
+  const started = [], wiring = new Map();
+  const { connect } = AudioNode.prototype, { start } = AudioScheduledSourceNode.prototype;
+  AudioNode.prototype.connect = function (to) {
+    wiring.set(this, to);
+    return connect.call(this, to);
+  };
+  AudioScheduledSourceNode.prototype.start = function (time) {
+    started.push(this);
+    return start.call(this, time);
+  };
+
+  const endOf = (node) => (wiring.has(node) ? endOf(wiring.get(node)) : node);
+  window.hear = () =>
+    started.splice(0)
+      .filter((source) => endOf(source) === source.context.destination)
+      .map((source) => Math.round(source.frequency.value));
+}
+
+async function pitchesOf(control) {
+  await press(control);
+  return page.run(() => hear());
+}
+
+const notes = {
+  A: 196, B: 220, C: 262, D: 294, E: 330, F: 392, 1: 440, 2: 523, 3: 587, 4: 659, 5: 784, 6: 880,
+};
+
+// It has every kind of outcome, each with the bars whose notes it rings: the one that trembles or
+// slides, none for a bar that's at its end, and a run of five as the drawer opens.
+const game = [
+  ["Pull the drawer", "F"],
+  ...[
+    ["F left", "3"], ["6 down", "6"], ["6 down", ""], ["5 up", "D"], ["1 up", "1"], ["2 up", "2"],
+    ["E right", "E"], ["1 up", "1"], ["C right", "C"], ["3 down", "3"], ["3 down", "3"],
+    ["F left", "F"], ["F left", "F"],
+  ].map(([push, bars]) => [`Push bar ${push}`, bars]),
+  ["Pull the drawer", "23456"],
+];
+
+test("with sound on, every push and pull sounds, and rings the right bar's note", async () => {
+  await page.visit();
+  await page.run(listen);
+  for (const [control, bars] of game) {
+    const pitches = await pitchesOf(control);
+    assert.notDeepEqual(pitches, [], `${control} is silent.`);
+    const rung = Object.keys(notes).filter((bar) => pitches.includes(notes[bar]));
+    assert.equal(rung.join(""), bars, `${control} rings the notes of ${rung}.`);
+  }
+});
+
+test("nothing sounds while sound is off, even after something has", async () => {
+  await page.visit();
+  await page.run(listen);
+  for (const [control] of game.slice(0, 3)) {
+    assert.notDeepEqual(await pitchesOf(control), []);
+    assert.deepEqual(await pitchesOf("Sound"), []);
+    assert.deepEqual(await pitchesOf("Push bar A left"), []);
+    await press("Sound");
+  }
+
+  await press("Sound");
+  for (const [control] of game.slice(3)) assert.deepEqual(await pitchesOf(control), []);
+  await page.runUntil(".mechanism");
+  assert.deepEqual(await page.run(() => hear()), []);
+});
+
 test("the game plays and saves if the browser refuses to make an AudioContext", async () => {
   await page.visit();
   await page.run(() => {
@@ -49,22 +118,12 @@ function tapWebAudio(refused) {
   }
 }
 
-// These have every kind of outcome: held, knocked, slid, at an end, and opened.
-const game = [
-  "Pull the drawer",
-  ...[
-    "F left", "6 down", "6 down", "1 up", "2 up", "E right", "1 up", "C right", "3 down", "3 down",
-    "F left", "F left",
-  ].map((push) => `Push bar ${push}`),
-  "Pull the drawer",
-];
-
 // All that the page says after each deed, and what it has saved by the end.
 async function playRefusing(refused) {
   await page.visit({ motion: "reduce" });
   await page.run(tapWebAudio, refused);
   const said = [];
-  for (const control of game) {
+  for (const [control] of game) {
     await press(control);
     said.push(await page.run(() => document.body.innerText));
   }

@@ -81,6 +81,8 @@ pub fn act(deed: Deed) -> ignorable Outcome? {
 }
 
 fn carry_out(deed: Deed) -> ignorable Outcome? {
+  claim if result is some(outcome) { sound.play(outcome) called }
+
   outcome = try @attempt.act(deed)
   if outcome is :knocked(_, _, square) { @close_up = square.crossing }
   @hint = none

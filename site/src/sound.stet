@@ -20,6 +20,12 @@ fn tap(pitch: F64, volume: F64, delay: F64 = 0.0) -> List<Tone> {
 }
 
 fn tones_for(outcome: Outcome) -> List<Tone> {
+  // Every outcome has a sound, and a refusal's has the trembler's note.
+  claim not result.is_empty()
+  claim if outcome.trembler() is some(bar) {
+    any tone in result { identical(tone.pitch, pitches[bar]) }
+  }
+
   match outcome {
     :slid(move) => tap(pitches[move.bar], 0.16)
     :at_end(_) => tap(150.0, 0.14)
