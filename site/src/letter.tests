@@ -1,7 +1,17 @@
-import test_tabs { css }
+import test_tabs { BrowserTab, css }
 import ./player { open_quietly, open_the_box }
 
 with test_tabs
+
+const unscored = "Guesses where there's no tooth aren't scored or crossed out."
+
+// This pencils wood at A1's top left, and a notch at its top right.
+fn guess_where_there_is_no_tooth(tab: BrowserTab) {
+  tab.type("Crossing", "A1")
+  for square in ["Top left: blank", "Top left: notch, suspected", "Top right: blank"] {
+    tab.click(square)
+  }
+}
 
 test "the letter adds up the attempt, and the sheet crosses out wrong guesses only then" {
   tab = open_quietly("/")
@@ -13,17 +23,22 @@ test "the letter adds up the attempt, and the sheet crosses out wrong guesses on
 
   // F3 is cut along its top and down its right side.
   for square in ["Top left", "Top right", "Middle left"] { tab.click("{square}: blank") }
-  tab.type("Crossing", "A1")  // There's no tooth here.
-  tab.click("Top left: blank")
-  tab.click("Top left: notch, suspected")
-  expect tab.count(css(".mistake")) == 0
+  guess_where_there_is_no_tooth(tab)
+  expect tab.count(css(".mistake")) == 0 and not tab.is_visible(unscored)
 
   open_the_box(tab)
   expect tab.is_visible("Inside is a carved wren, and a note.")
-  expect tab.texts(css("dd")) == ["12", "10", "2", "1", "3 of 4"]
+  expect tab.texts(css("dd")) == ["12", "10", "2", "1", "2 of 3"]
   expect tab.count(css(".mistake")) == 1
   expect tab.count(css("[transform='translate(-53 185)'] > .mistake")) == 1
-  expect tab.is_disabled("Top right: blank")
+  expect tab.is_disabled("Top center: blank") and tab.is_visible(unscored)
+}
+
+test "guesses where there's no tooth get no figure, and no cross" {
+  tab = open_quietly("/")
+  guess_where_there_is_no_tooth(tab)
+  open_the_box(tab)
+  expect tab.texts(css("dd")) == ["10", "10", "0", "0"] and tab.count(css(".mistake")) == 0
 }
 
 test "someone who made no guesses isn't marked on them" {
