@@ -8,8 +8,7 @@ view Figure(label: Str, value: Str) {
 
 pub view Letter() {
   live found = keepsake.inside(bench.design)
-  live guesses = bench.sketch.guesses.size
-  live right = @guesses - bench.sketch.mistakes(bench.attempt.lock).size
+  live score = bench.sketch.score(bench.attempt.lock)
 
   <section class="paper" aria-label="In the drawer">
     <h2>"Inside is {@found.title}, and a note."</h2>
@@ -19,8 +18,8 @@ pub view Letter() {
       <Figure label="the maker's" value="{bench.puzzle.closing.size}"/>
       <Figure label="knocks" value="{bench.attempt.knocks()}"/>
       <Figure label="hints" value="{bench.hints_taken}"/>
-      if @guesses > 0 {
-        <Figure label="guesses right" value="{@right} of {@guesses}"/>
+      if @score.out_of > 0 {
+        <Figure label="guesses right" value="{@score.right} of {@score.out_of}"/>
       }
     </dl>
   </section>

@@ -34,12 +34,32 @@ pub fn Sketch.mistakes(self, lock: Lock) -> List<Square> {
   @guesses.keys().filter(square => @guesses.get(square) != (lock.mark_at(square) else :wood))
 }
 
+pub data Score { right: Int, out_of: Int }
+
+pub fn Sketch.score(self, lock: Lock) -> Score {
+  // It counts each guess at a crossing that has a tooth, whatever ink lies over it, and no other.
+  spec squares = @guesses.keys()
+  claim result.out_of == squares.count(square => has_tooth(lock, square))
+  claim result.right == squares.count(square => @guesses.get(square) == lock.mark_at(square))
+
+  Score { right: @guesses.size - @mistakes(lock).size, out_of: @guesses.size }
+}
+
+spec fn has_tooth(lock: Lock, square: Square) -> Bool {
+  any tooth in lock.teeth { tooth.crossing == square.crossing }
+}
+
 pub fn Sketch.crossed_out(self, ink: Map<Square, Mark>, lock: Lock) -> List<Square> {
-  // Ink is true, and then a square is crossed out exactly when the mark that shows on it is false.
+  // Nothing is crossed out where there's no tooth.
+  claim every square in result { has_tooth(lock, square) }
+
+  // Elsewhere, given true ink, a square is crossed out exactly when the mark on top is false.
   claim every square: Square {
     spec shown = if ink.has(square) { ink.get(square) } else { @guesses.get(square) }
     spec untruth = if lock.mark_at(square) == :notch { Mark.wood } else { Mark.notch }
-    if ink.get(square) != untruth { result.has(square) == (shown == untruth) }
+    if has_tooth(lock, square) and ink.get(square) != untruth {
+      result.has(square) == (shown == untruth)
+    }
   }
 
   @mistakes(lock).filter(square => not ink.has(square))
