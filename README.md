@@ -10,10 +10,6 @@ A wooden puzzle box, in a web page. Twelve bars cross under its lid, locked toge
 
 It's written in Stet, whose pages are experimental. It has only been tried in Chromium.
 
-## Questions for the owner
-
-3. **Which guesses should be scored?** A guess that ink has corrected counts as wrong, and can only be changed with the ink turned off. Where there's no tooth, wood counts as right and a notch as wrong, though no push can tell them apart. Either kind could be left out.
-
 ## How to play
 
 - **Pull the drawer.** A bar that's holding it trembles.
@@ -25,7 +21,8 @@ It's written in Stet, whose pages are experimental. It has only been tried in Ch
 - **A full shelf** makes room by dropping its oldest untouched box, or else its oldest opened one, or else the oldest of all, and never the box that's being put there. Oldest means touched longest ago. A box with a push, a pull, a pencil mark or a hint isn't untouched. The workshop names the box that a new one would replace. A linked box takes its place by the same rule, but with no such warning.
 - **If the saved shelf is damaged,** every entry that can be read is kept, in order, and a notice says that some work couldn't be. **A link that names no box** gives your latest one, or the first, and a notice too. Each notice stays until the next push, pull or change of box.
 - **Two tabs** share the shelf. If both are played at the same instant, a move can be lost.
-- **The replay** waits while its tab is hidden. Once the drawer is open, the sheet crosses out any wrong guess that ink hasn't covered.
+- **The replay** waits while its tab is hidden.
+- **Guesses** are scored once the drawer is open, and the sheet crosses out any wrong one that ink hasn't covered. One that ink has corrected still counts as wrong. Those at a crossing with no tooth are neither scored nor crossed out, and with no scored guess there's no figure.
 
 ## The rules that it keeps
 
@@ -50,7 +47,8 @@ These are proved, for every box and every run of pushes.
 | Start over needs a yes in a dialog. The shelf is saved in just one place, and only after a call to read it again. | app.stet |
 | Resuming a box as the page loads saves nothing, and nor does news from another tab. | app.stet |
 | Each square that's worked out as felt is true of the real lock. | attempt.stet |
-| A touch of the pencil changes its own square, and no other. Given true ink, a square is crossed out exactly when the mark on top is false. | sketch.stet |
+| A touch of the pencil changes its own square, and no other. | sketch.stet |
+| The score counts every guess at a crossing that has a tooth, and no other. Given true ink, a square is crossed out exactly when its crossing has a tooth and the mark on top is false. | sketch.stet |
 | Every push and pull that the box answers is passed on to be sounded. Each outcome has some tones, and a trembler's note is among them. | bench.stet, sound.stet |
 | In the drawings' measures, a tooth lies over the square that the rules say it's in. | layout.stet |
 

@@ -81,6 +81,7 @@ pub view Sheet(scene: Scene) {
       <div>
         if bench.attempt.is_open {
           <p>"Wrong guesses are inked over, or crossed out on the plan."</p>
+          <p>"Guesses where there's no tooth aren't scored or crossed out."</p>
         } else {
           <p>"Tap a square here to pencil a notch, and again for wood."</p>
         }

@@ -29,9 +29,13 @@ pub fn Sketch.under_ink(self, ink: Map<Square, Mark>) -> Map<Square, Stroke> {
   strokes
 }
 
-// A bar is only ever cut where a tooth travels, so it's all wood at a crossing that has none.
-pub fn Sketch.mistakes(self, lock: Lock) -> List<Square> {
-  @guesses.keys().filter(square => @guesses.get(square) != (lock.mark_at(square) else :wood))
+// Where there's no tooth, no push can tell a notch from wood, so a guess is neither right nor wrong.
+fn Sketch.scored(self, lock: Lock) -> List<Square> {
+  @guesses.keys().filter(square => lock.mark_at(square) is not none)
+}
+
+fn Sketch.is_right(self, square: Square, lock: Lock) -> Bool {
+  @guesses.get(square) == lock.mark_at(square)
 }
 
 pub data Score { right: Int, out_of: Int }
@@ -42,7 +46,8 @@ pub fn Sketch.score(self, lock: Lock) -> Score {
   claim result.out_of == squares.count(square => has_tooth(lock, square))
   claim result.right == squares.count(square => @guesses.get(square) == lock.mark_at(square))
 
-  Score { right: @guesses.size - @mistakes(lock).size, out_of: @guesses.size }
+  scored = @scored(lock)
+  Score { right: scored.count(square => @is_right(square, lock)), out_of: scored.size }
 }
 
 spec fn has_tooth(lock: Lock, square: Square) -> Bool {
@@ -62,5 +67,5 @@ pub fn Sketch.crossed_out(self, ink: Map<Square, Mark>, lock: Lock) -> List<Squa
     }
   }
 
-  @mistakes(lock).filter(square => not ink.has(square))
+  @scored(lock).filter(square => not @is_right(square, lock) and not ink.has(square))
 }
