@@ -105,10 +105,13 @@ const pushes = [
   "F left",
 ].map((push) => `Push bar ${push}`);
 
+const controls = ".pad, .front, .crossing, button, select, input";
+
 // Goes over the face of every control, and lists those where a press would land on something else.
+// A point that's off the screen can't be pressed, so it's left to `offScreen`.
 const coveredControls = () =>
-  page.run(() => {
-    const faces = document.querySelectorAll(".pad, .front, .crossing, button, select, input");
+  page.run((all) => {
+    const faces = document.querySelectorAll(all);
     return [...faces].flatMap((face) => {
       const control = face.closest("[role=button]") ?? face;
       const { left, right, top, bottom } = face.getBoundingClientRect();
@@ -116,14 +119,23 @@ const coveredControls = () =>
       // The margin is for rounded corners.
       for (let x = left + 4; x < right - 4; x += 4) {
         for (let y = top + 4; y < bottom - 4; y += 4) {
-          if (control.contains(document.elementFromPoint(x, y))) continue;
+          const pressed = document.elementFromPoint(x, y);
+          if (!pressed || control.contains(pressed)) continue;
           return [control.ariaLabel ?? control.outerHTML.slice(0, 80)];
         }
       }
 
       return [];
     });
-  });
+  }, controls);
+
+// Lists those of these that aren't wholly on the screen.
+const offScreen = (selector) =>
+  page.run((all) => [...document.querySelectorAll(all)].flatMap((element) => {
+    const { left, right, top, bottom } = element.getBoundingClientRect();
+    if (left >= 0 && top >= 0 && right <= innerWidth && bottom <= innerHeight) return [];
+    return [element.closest("[role=button]")?.ariaLabel ?? element.getAttribute("class")];
+  }), selector);
 
 test("a press lands on the control that's seen there, wherever the bars are", async () => {
   for (const size of [{ width: 1280, height: 800 }, { width: 390, height: 1400 }]) {
@@ -131,8 +143,26 @@ test("a press lands on the control that's seen there, wherever the bars are", as
     for (const push of pushes) {
       await press(push);
       await showAt(2000);
-      assert.deepEqual(await coveredControls(), []);
+      assert.deepEqual([...await coveredControls(), ...await offScreen(controls)], []);
     }
+  }
+});
+
+const boxAndReport = ".box, .pad, .front, .report, .advice, .notice";
+
+test("a phone on its side shows the whole box and the report, and scrolls to the sheet", async () => {
+  await page.visit({ width: 844, height: 390 });
+  await press("Pull the drawer");
+  await showAt(2000);
+  const report = await page.run(() => document.querySelector(".report").textContent);
+  assert.equal(report, "The drawer is held fast. Bar F trembles.");
+  assert.deepEqual(await offScreen(boxAndReport), []);
+  assert.deepEqual(await coveredControls(), []);
+
+  for (const part of [".plan", ".close-up"]) {
+    await page.run((it) => document.querySelector(it).scrollIntoView({ block: "center" }), part);
+    assert.deepEqual(await offScreen(part), []);
+    assert.deepEqual(await coveredControls(), []);
   }
 });
 
