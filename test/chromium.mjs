@@ -140,6 +140,7 @@ export async function openSite(folder) {
   // Loads the page as on a first visit, unless fewer kinds of storage are `lost`.
   async function visit({
     width = 1280, height = 800, motion = "no-preference", lost = "local_storage,indexeddb",
+    query = "",
   } = {}) {
     await goTo("about:blank");
     await tell("Emulation.setDeviceMetricsOverride", {
@@ -149,7 +150,7 @@ export async function openSite(folder) {
     await tell("Emulation.setEmulatedMedia", {
       features: [{ name: "prefers-reduced-motion", value: motion }],
     });
-    await goTo(origin);
+    await goTo(origin + query);
     await tell("Animation.setPlaybackRate", { playbackRate: 0 });
     await runUntil(".box");
   }

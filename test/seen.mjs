@@ -172,6 +172,54 @@ async function openTheBox() {
   await showAt(2000);
 }
 
+// From the smallest phone to the largest, and some with the browser's bars taking part of the height.
+const phonesOnTheirSides = [
+  [568, 320], [667, 375], [667, 280], [740, 360], [844, 390], [844, 290], [854, 480], [932, 430],
+  [956, 440], [960, 340],
+];
+
+test("any phone on its side shows the box and all that's said of it, from first to last", async () => {
+  const wrong = [];
+  for (const [width, height] of phonesOnTheirSides) {
+    async function look(when) {
+      await showAt(2000);
+      const isWide = await page.run(() => document.documentElement.scrollWidth > innerWidth);
+      const faults = [...await offScreen(boxAndReport), ...await coveredControls()];
+      if (isWide || faults.length) wrong.push(`${width} by ${height}, ${when}: ${faults[0]}`);
+    }
+
+    await page.visit({ width, height });
+    await look("at first");
+
+    // This is the longest advice, and both notices come with it.
+    await press("Push bar A left");
+    await page.run(() => {
+      const key = Object.keys(localStorage).find((it) => /"deeds"/.test(localStorage[it]));
+      localStorage[key] = localStorage[key].slice(0, -1);
+    });
+    await page.visit({ width, height, lost: "indexeddb", query: "?box=oak" });
+    assert.equal((await middlesOf(".notice")).length, 2);
+    await look("with notices");
+
+    await openTheBox();
+    await look("once open");
+  }
+
+  assert.deepEqual(wrong, []);
+});
+
+test("a desktop has a large box beside the report, and an upright phone has it above", async () => {
+  for (const [width, height] of [[1280, 800], [1280, 400], [1000, 600], [390, 844], [320, 480]]) {
+    await page.visit({ width, height });
+    const [title, box, report] = await page.run(() =>
+      ["h1", ".box", ".report"].map((it) => document.querySelector(it).getBoundingClientRect().toJSON()));
+    const isKept = width > height
+      ? box.right < report.left && box.width >= 384
+      : title.bottom < box.top && box.bottom < report.top;
+    assert.ok(isKept, `${width} by ${height}`);
+  }
+});
+
 // How much of these parts shows at each point, from 0 to 1. It paints them black and then white,
 // and measures what gets through whatever lies over them.
 async function showingOf(selector, points) {
