@@ -114,6 +114,7 @@ const coveredControls = () =>
     const faces = document.querySelectorAll(all);
     return [...faces].flatMap((face) => {
       const control = face.closest("[role=button]") ?? face;
+      if (control.ariaDisabled === "true") return [];
       const { left, right, top, bottom } = face.getBoundingClientRect();
 
       // The margin is for rounded corners.

@@ -26,3 +26,18 @@ main {
   main { grid-template: "header" "stage" "desk" / minmax(0, 38rem); padding: 0.75rem 0.75rem 2rem }
   .stage { position: static }
 }
+
+/* On a phone on its side, the box fills the height and stays put while the rest scrolls. */
+@media (orientation: landscape) and (max-height: 30rem) and (max-width: 64rem) {
+  main {
+    grid-template:
+      "stage header" auto
+      "stage desk" 1fr
+      / min(50%, calc((100svh - 1rem) * 0.89)) minmax(0, 1fr);
+    gap: 0.4rem 1rem;
+    padding: 0.5rem 0.75rem;
+  }
+
+  .stage { position: sticky; top: 0.5rem }
+  .desk { gap: 0.4rem }
+}

@@ -5,3 +5,9 @@ p { margin: 0; color: var(--brass); font-size: 1.05rem; font-style: italic; line
 
 .row { --gap: 0.15rem }
 .icon[aria-pressed]:not(:hover) { color: inherit; background: none }
+
+/* A phone on its side needs the height for the report. */
+@media (orientation: landscape) and (max-height: 30rem) and (max-width: 64rem) {
+  h1 { font-size: 1.15rem }
+  p { font-size: 0.9rem }
+}

@@ -31,3 +31,10 @@ p { margin-bottom: 0.4rem; font-style: italic }
   section { grid-template-columns: minmax(0, 1fr) }
   .margin { grid-row: 1; grid-template-columns: 168px 1fr; align-items: center }
 }
+
+/* On a phone on its side, the sheet has only the room beside the box. */
+@media (orientation: landscape) and (max-height: 30rem) and (max-width: 64rem) {
+  section { display: flex; flex-wrap: wrap; justify-content: center }
+  .plan { flex: 1 1 14rem; min-width: 0; max-height: calc(100svh - 2rem) }
+  .margin { order: 1; grid-template-columns: 168px }
+}
