@@ -77,12 +77,16 @@ fn read_whole(text: Str) -> Shelf? {
   if shelf.works.is_empty() and not salvage(text).is_empty() { none } else { shelf }
 }
 
+// An entry's braces go four deep. Trying objects of any depth could take minutes on a long text.
+const deepest_tried = 8
+
 // Every entry that can still be read, in order. An entry's own braces pair up whatever has happened
 // around it, so this finds it even in a text that's no longer JSON.
 fn salvage(text: Str) -> List<Work> {
   var works = List<Work>(), openings = List<Int>()
   for at, byte in text.bytes {
     if byte == '{' { openings.push(at) }
+    if openings.size > deepest_tried { openings.remove(0) }
     if byte == '}' and openings.pop() is some(from) {
       if json.try_decode<Work>(text[from..at + 1]) is some(work) { works.push(work) }
     }

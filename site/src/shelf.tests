@@ -66,3 +66,9 @@ test "an empty shelf isn't damaged" {
   text = each(`{"works":[]}`, `{ "works": [] }`, `{}`)
   expect Shelf.from_text(text) == Shelf {} and not is_damaged(text)
 }
+
+test "an entry is soon found, however deep the damage around it goes" {
+  (work, depth) = (Work { design: master(7), deeds: [:pull] }, 200_000)
+  text = `{"a":`.repeat(depth) + json.encode(work) + `}`.repeat(depth)
+  expect Shelf.from_text(text) == Shelf { works: [work] }
+}
