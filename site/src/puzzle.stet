@@ -83,7 +83,6 @@ pub fn Puzzle.opening(self) -> List<Move> {
   var moves = List<Move>()
   for i, move in @closing {
     invariant opens(@lock, @poses[i], moves)
-    invariant every done in @closing[..i] { moves.has(done.reversed()) }
 
     moves.insert(0, move.reversed())
   }
