@@ -44,7 +44,7 @@ These are proved, for every box and every run of pushes.
 | Step back's move always slides, and undoes the latest step that hasn't been undone. It only runs out at the start. | attempt.stet |
 | The search behind a hint finds a way that frees the drawer, and no way is shorter. | solver.stet |
 | An attempt and its pencil marks come back the same from what's saved of them, and a shelf that has work on it reads back the same from its JSON, and isn't called damaged. | attempt.stet, shelf.stet |
-| Putting a box on the shelf changes no other, and drops one only if it has 40 others: the oldest untouched, or else the oldest opened, or else the oldest. So a half-solved box never goes while an untouched or opened one could. Looking a box up gives its saved work, if there is any. | shelf.stet |
+| Putting a box on the shelf changes no other, and drops one only if it has 40 others: the oldest untouched, or else the oldest opened, or else the oldest. So a half-solved box never goes while an untouched or opened one could. A box is untouched exactly when nothing is saved of it but its name. Looking a box up gives its saved work, if there is any. | shelf.stet |
 | Start over needs a yes in a dialog. The shelf is saved in just one place, and only after a call to read it again. | app.stet |
 | Resuming a box as the page loads saves nothing, and nor does news from another tab. | app.stet |
 | Each square that's worked out as felt is true of the real lock. | attempt.stet |
@@ -58,7 +58,7 @@ Where the proofs stop:
 - Apart from app.stet's and bench.stet's, they're about values. None says that the page passes the right ones to the rules, or draws their answers. Those in app.stet and bench.stet rely on Stet's experimental model of a page.
 - That reading the shelf again brings in another tab's work is only tested. So is that no view saves as it appears, and that nothing but Start over blanks a box.
 - They cover calls that return. None says that making a box, or a search, ends without a panic.
-- What it means for a tooth to have room, or for a latch to be released, is defined in lock.stet. The claims and the code share those definitions, which are tested by example.
+- What it means for a tooth to have room, for a square to be a notch or wood, or for a latch to be released, is defined in lock.stet. The claims and the code share those definitions, which are tested by example.
 
 These are only tested:
 
@@ -67,9 +67,10 @@ These are only tested:
 - That the page draws, saves and replays the game that was played. bench.tests plays seven games beside a plain model.
 - All else that the page draws and says, including the final figures, and that the ink leaves out nothing that was felt.
 - That damage to a saved shelf loses no entry that it didn't touch, and that the loss of one is reported. shelf.tests damages generated shelves. Damage that leaves a valid entry, such as one digit for another, can't be noticed.
+- When each notice comes and goes, and which box the workshop names.
 - That a replay only steps on from a scene that has been drawn.
 - Taps and drags (test/gestures.mjs), the keys, the order of the pencil's marks, links, the browser's storage, and two tabs at once.
-- That those tones reach the speaker while sound is on, that none starts while it's off, and that the game plays and saves the same whichever call of the browser's Web Audio fails (test/sound.mjs).
+- That an outcome's tones reach the speaker while sound is on, that none starts while it's off, and that the game plays and saves the same whichever call of the browser's Web Audio fails (test/sound.mjs).
 - That a game outlasts a browser that's killed. test/crash.mjs takes away the storage that such a browser loses.
 
 Two things are checked as the page runs, wherever they aren't proved: that a search starts with every tooth in a notch, and that a replay's position is within its history.

@@ -29,7 +29,7 @@ pub fn Sketch.under_ink(self, ink: Map<Square, Mark>) -> Map<Square, Stroke> {
   strokes
 }
 
-// Where there's no tooth, no push can tell a notch from wood, so a guess is neither right nor wrong.
+// Where there's no tooth, no push can tell a notch from wood, so a guess isn't judged.
 fn Sketch.scored(self, lock: Lock) -> List<Square> {
   @guesses.keys().filter(square => lock.mark_at(square) is not none)
 }
