@@ -66,7 +66,7 @@ These are only tested:
 - That just the blocker is seen to tremble, or is lit if motion is reduced; that the wood is solid until it's seen to clear; that a replay's step ends before the next, and its slider doesn't glide; that no control covers another; and that the box and the report fit on ten sizes of phone on its side. test/seen.mjs measures these in Chromium, on the first box.
 - That the page draws, saves and replays the game that was played. bench.tests plays seven games beside a plain model.
 - All else that the page draws and says, including the final figures, and that the ink leaves out nothing that was felt.
-- That damage to a saved shelf loses no entry that it didn't touch, and that the loss of one is reported. shelf.tests damages generated shelves. Damage that leaves a valid entry, such as one digit for another, can't be noticed.
+- That damage to a saved shelf loses no entry that it didn't touch, and that the loss of one is reported. shelf.tests damages generated shelves. Damage that leaves a valid shelf isn't noticed, such as one digit for another, or a cut that joins two entries into one.
 - When each notice comes and goes, and which box the workshop names.
 - That a replay only steps on from a scene that has been drawn.
 - Taps and drags (test/gestures.mjs), the keys, the order of the pencil's marks, links, the browser's storage, and two tabs at once.

@@ -27,8 +27,8 @@ fn Damage.done_to(self, text: Str) -> Text {
   "{text[..from]}{junk}{text[min(from + @size, text.size)..]}"
 }
 
-// The shelf has all of these in order, and is known to be damaged if it has fewer than it did.
-fn expect_kept(text: Str, intact: [Work], size_before: Int) {
+// The shelf has all of these in order, and is known to be damaged if it has fewer than `at_least`.
+fn expect_kept(text: Str, intact: [Work], at_least: Int) {
   shelf = Shelf.from_text(text) else Shelf {}
   var left = shelf.works[..]
   for work in intact {
@@ -36,7 +36,7 @@ fn expect_kept(text: Str, intact: [Work], size_before: Int) {
     left = left[(left.find(work) else 0) + 1..]
   }
 
-  expect shelf.works.size == size_before or is_damaged(text)
+  expect shelf.works.size >= at_least or is_damaged(text)
 }
 
 test "damage to some entries loses no other, and a loss is never silent" (
@@ -44,7 +44,22 @@ test "damage to some entries loses no other, and a loss is never silent" (
 ) {
   texts = entries.map(((work, damage)) => damage?.done_to(json.encode(work)) else json.encode(work))
   intact = entries.filter(entry => entry.1 is none).map(entry => entry.0)
-  expect_kept(`{"works":[` + texts.join(",") + `]}`, intact, texts.count(text => text != ""))
+
+  // Two damaged neighbors can run together into one good entry, as in the next test.
+  var at_least = texts.count(text => text != "")
+  for i in 1..entries.size {
+    if entries[i - 1].1 is not none and entries[i].1 is not none { at_least -= 1 }
+  }
+
+  expect_kept(`{"works":[` + texts.join(",") + `]}`, intact, at_least)
+}
+
+test "a cut that joins two entries can leave just what the page would save of one" {
+  (first, second) = (Work { design: master(1) }, Work { design: master(2) })
+  head = json.encode(first).cut_text(`,"hints_taken"`).0
+  tail = json.encode(second).cut_text(`"guesses":[],`).1 else panic("an entry has its guesses")
+  text = `{"works":[` + "{head},{tail}" + `]}`
+  expect text == json.encode(Shelf { works: [first] }) and not is_damaged(text)
 }
 
 test "damage around the entries loses none" (works: List<Work>, head: Damage, tail: Damage) {
