@@ -16,6 +16,9 @@ It's written in Stet, whose pages are experimental. It has only been tried in Ch
 - **Tap a bar's end** to push it one step, or **drag it** until a tooth stops it. Each bar has three stops. With a keyboard, type the bar's letter or number, and use the arrows.
 - **Some bars may never move.** When one of those stops a push, the advice says so.
 - **Use the tracing sheet.** Choose a crossing, and pencil notches or wood in its close-up. What your pushes have shown for certain is inked in for you, unless you turn that off. The sheet slides with the bars, and can be laid on the lid.
+- **Chalk** on a bar's end forecasts its push, while the box is shut, and never prevents it. A push aims at six squares, one at each of its bar's crossings, and you've been to a square if its two bars have stood at those stops together in this attempt. The first of these that fits is the forecast: *stopped* if a knock has shown one of the six to be wood, *sure* if you've been to all six, *doubtful* if one that you haven't been to is pencilled as wood, *hopeful* if one is pencilled as a notch, and otherwise *untried*. A push past the last stop gets none. With ink off, chalk goes by the pencil alone, and "Chalk the bars" hides it.
+- **Pin this position** keeps where all twelve bars stand, under the lowest free name from Pin I to Pin V. The start and a pinned position can't be pinned. Start and each pin say how many sure pushes away they are, whatever the switches say. Pins are saved with their box, Start over removes them, and they don't show once the drawer is open. A saved pin is left out, with no notice, if sure pushes can't reach it or it has no name of its own from I to V.
+- **Choose Start or a pin** to walk there by a shortest run of sure pushes. The first step comes at once, and then four a second, each an ordinary push. A push, a pull, Step back, a hint, another walk, Start over, a change of box, a reload or another tab's move in this box ends the walk. Nothing else does, so it goes on if you pencil, pin, or choose the place that it's passing. If you remove the pin that it's heading for, it still goes there, but the report doesn't name the pin.
 - **Step back** reverses a step, and counts as one. **Hint** gives the next move of a shortest way in.
 - **Another box** makes a new one, about 10, 20 or 34 steps deep. A first visit starts with Apprentice box No. 1. The browser keeps 40 boxes on a shelf, as you left them, and the page's address names the box, so a friend can try the same one. A linked box is kept once you play it or press Another box.
 - **A full shelf** makes room by dropping its oldest untouched box, or else its oldest opened one, or else the oldest of all, and never the box that's being put there. Oldest means touched longest ago. A box with a push, a pull, a pencil mark or a hint isn't untouched. The workshop names the box that a new one would replace. A linked box takes its place by the same rule, but with no such warning.
