@@ -1,0 +1,91 @@
+// What the player knows for certain, and what that and their pencil say of a push. Nothing here is
+// given the hidden lock, so nothing here can give it away.
+import ./attempt { Attempt, Entry }
+import ./bars { Crossing, Move, Pose, Square, all_crossings, shifted }
+import ./lock { Mark }
+import ./sketch { Sketch }
+
+// The squares that the player has been to, and those that a knock has shown to be wood.
+pub data Knowledge { been_to: Set<Square> = Set(), wood: Set<Square> = Set() }
+
+// The square's two bars have stood at its stops together.
+spec fn has_been_to(start: Pose, history: [Entry], square: Square) -> Bool {
+  square.crossing.square_at(start) == square
+    or any entry in history { square.crossing.square_at(entry.pose) == square }
+}
+
+pub fn Knowledge.of(start: Pose, history: [Entry]) -> Knowledge {
+  claim every square: Square {
+    result.been_to.has(square) == has_been_to(start, history, square)
+  }
+
+  claim every square: Square {
+    result.wood.has(square) == history.any(entry => entry.outcome.knock() == square)
+  }
+
+  // A long attempt comes back to the same poses again and again.
+  var poses = Set.of([start]), known = Knowledge {}
+  for entry in history {
+    _ = poses.add(entry.pose)
+    if entry.outcome.knock() is some(square) { _ = known.wood.add(square) }
+  }
+
+  for pose in poses {
+    for crossing in all_crossings { _ = known.been_to.add(crossing.square_at(pose)) }
+  }
+
+  known
+}
+
+pub type Forecast = stopped | sure | doubtful | hopeful | untried
+
+// The square is at one of the bar's crossings, and its bars would stand there after the push.
+spec fn aims_at(pose: Pose, move: Move, square: Square) -> Bool {
+  next = shifted(pose, move) else return false
+  square.crossing.has(move.bar) and square.crossing.square_at(next) == square
+}
+
+// It's none for a push past the last stop.
+pub fn Knowledge.forecast(self, sketch: Sketch, pose: Pose, move: Move) -> Forecast? {
+  spec is_stopped = any square in @wood { aims_at(pose, move, square) }
+  spec is_sure = every square: Square { not aims_at(pose, move, square) or @been_to.has(square) }
+  spec is_doubtful = any square: Square {
+    aims_at(pose, move, square) and not @been_to.has(square) and sketch.guesses.get(square) == :wood
+  }
+
+  spec is_hopeful = any square: Square {
+    aims_at(pose, move, square)
+      and not @been_to.has(square)
+      and sketch.guesses.get(square) == :notch
+  }
+
+  claim match result {
+    none => pose[move.bar] == 1 + move.way.sign
+    some(:stopped) => is_stopped
+    some(:sure) => not is_stopped and is_sure
+    some(:doubtful) => not is_stopped and not is_sure and is_doubtful
+    some(:hopeful) => not is_stopped and not is_sure and not is_doubtful and is_hopeful
+    some(:untried) => not is_stopped and not is_sure and not is_doubtful and not is_hopeful
+  }
+
+  claim if pose[move.bar] == 1 + move.way.sign { result is none }
+
+  next = try shifted(pose, move)
+  aimed_at = all_crossings.filter(it => it.has(move.bar)).map(it => it.square_at(next))
+  if aimed_at.any(square => @wood.has(square)) { return :stopped }
+  unknown = aimed_at.filter(square => not @been_to.has(square))
+  if unknown.is_empty() { return :sure }
+  if unknown.any(square => sketch.guesses.get(square) == :wood) { return :doubtful }
+  if unknown.any(square => sketch.guesses.get(square) == :notch) { :hopeful } else { :untried }
+}
+
+// Chalk never misleads, whatever has been pencilled.
+pub proof fn a_sure_push_slides_and_a_stopped_one_knocks(
+  attempt: Attempt,
+  sketch: Sketch,
+  move: Move,
+) {
+  spec forecast = Knowledge.of(attempt.start, attempt.history).forecast(sketch, attempt.pose, move)
+  claim if forecast == :sure { attempt.lock.push(attempt.pose, move) is :slides(_) }
+  claim if forecast == :stopped { attempt.lock.push(attempt.pose, move) is :knocks(_, _) }
+}
