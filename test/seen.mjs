@@ -139,7 +139,7 @@ const offScreen = (selector) =>
   }), selector);
 
 test("a press lands on the control that's seen there, wherever the bars are", async () => {
-  for (const size of [{ width: 1280, height: 800 }, { width: 390, height: 1400 }]) {
+  for (const size of [{ width: 1280, height: 800 }, { width: 390, height: 1600 }]) {
     await page.visit(size);
     for (const push of pushes) {
       await press(push);
@@ -223,11 +223,11 @@ test("a desktop has a large box beside the report, and an upright phone has it a
 
 // How much of these parts shows at each point, from 0 to 1. It paints them black and then white,
 // and measures what gets through whatever lies over them.
-async function showingOf(selector, points) {
-  const paint = (fill) =>
-    page.run((all, color) => {
-      for (const element of document.querySelectorAll(all)) element.style.fill = color;
-    }, selector, fill);
+async function showingOf(selector, points, paints = ["fill"]) {
+  const paint = (color) =>
+    page.run((all, style) => {
+      for (const element of document.querySelectorAll(all)) Object.assign(element.style, style);
+    }, selector, Object.fromEntries(paints.map((it) => [it, color])));
 
   await paint("black");
   const dark = await page.colorsAt(points);
@@ -239,12 +239,33 @@ async function showingOf(selector, points) {
 
 const expectAll = (values, isRight) => assert.deepEqual(values.filter((it) => !isRight(it)), []);
 
+test("on a phone each chalk mark is large enough to read, and is clear of the lid", async () => {
+  for (const [width, height, least] of [[360, 740, 13], [667, 375, 11]]) {
+    await page.visit({ width, height });
+    for (const push of pushes) {
+      await press(push);
+      await showAt(2000);
+      const patches = await page.run(() => [...document.querySelectorAll(".box .chalk rect")]
+        .map((it) => it.getBoundingClientRect().toJSON()));
+      assert.ok(patches.length >= bars.length);
+      expectAll(patches, (patch) => patch.width >= least && patch.height >= least);
+
+      const edges = patches.flatMap(({ x, y, width: side }) =>
+        [[0.15, 0.5], [0.85, 0.5], [0.5, 0.15], [0.5, 0.85]]
+          .map(([across, down]) => ({ x: x + across * side, y: y + down * side })));
+      expectAll(await showingOf(".chalk *", edges, ["fill", "stroke"]), (share) => share > 0.3);
+    }
+  }
+});
+
 // A point on each bar that's under the lid, beyond its crossings and their notches.
 const underTheLid = () => onScreen(bars.map((bar) => onBar(bar, 255)));
 
 test("the wood is solid while the box is shut, and is seen through once it's open", async () => {
   await page.visit();
-  const besideTheLid = await onScreen(bars.map((bar) => onBar(bar, -281)));
+
+  // The middle of a bar's end is under its chalk.
+  const besideTheLid = await onScreen(bars.map((bar) => onBar(bar, -281, 20)));
   expectAll(await showingOf(".wood", besideTheLid), (share) => share > 0.5);
   expectAll(await showingOf(".channel", besideTheLid), (share) => share === 0);
   expectAll(await showingOf(".wood", await underTheLid()), (share) => share === 0);

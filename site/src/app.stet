@@ -2,6 +2,7 @@ import widgets/dialog
 import widgets/tooltips { Tooltips }
 import ./bench
 import ./box_view { BoxView }
+import ./chalk { ChalkKey }
 import ./commands
 import ./letter { Letter }
 import ./masthead { Masthead }
@@ -23,6 +24,7 @@ claim never uses Storage.set except [
   preferences.set_inking,
   preferences.set_tracing_on_lid,
   preferences.set_sound,
+  preferences.set_chalk,
 ]
 
 // A browser has no lock on its storage, but a player uses one tab at a time. So only the page's
@@ -41,6 +43,7 @@ view Page() {
         <Letter/>
       } else {
         <Tools/>
+        <ChalkKey/>
       }
       <Sheet scene={replay.scene}/>
       <SheetOptions/>

@@ -2,8 +2,10 @@
 import browser
 import ./bars { Bar, Move, Way, is_lettered }
 import ./bench
+import ./chalk { Chalk }
 import ./grip { Grip }
 import ./layout { bar_reach }
+import ./shapes { At }
 import ./words
 
 pub fn focus(bar: Bar) { Window.focus("bar-{bar}-forth") }
@@ -38,6 +40,17 @@ pub view BarEnd(move: Move) {
   live along = -move.way.sign * (bar_reach - 26)
   live track = layout.track(move.bar)
   live place = if is_lettered(move.bar) { "{@along} {@track}" } else { "{@track} {@along}" }
+  live forecast = bench.chalk_on(move)
+
+  // The point that's this far toward the lid.
+  fn inward(distance: Int) -> layout.Point {
+    signed = distance * move.way.sign
+    if is_lettered(move.bar) {
+      layout.Point { x: signed, y: 0 }
+    } else {
+      layout.Point { x: 0, y: signed }
+    }
+  }
 
   fn take_hold(event: PointerEvent) {
     @dragged_until = none
@@ -80,10 +93,12 @@ pub view BarEnd(move: Move) {
   <g
     id="bar-{move.bar}-{move.way.name}"
     class="bar-end"
+    class.chalked={bench.has_chalk}
     class.hinted={bench.hint?.first() == move}
     transform="translate({@place})"
     role="button"
     aria-label="Push bar {bars.name(move.bar)} {words.direction(move)}"
+    aria-describedby={@forecast.map(chalk.id_in_key)}
     aria-disabled={bench.attempt.is_open}
     tabindex={if move.way == :forth and not bench.attempt.is_open { 0 } else { -1 }}
     on.pointerdown={take_hold(event)}
@@ -99,6 +114,9 @@ pub view BarEnd(move: Move) {
       <rect class="pad" x="-23" y="-27" width="38" height="54" rx="4"/>
       <path class="arrow" d="M-19-7l6 7l-6 7"/>
     </g>
-    <text y="8">{bars.name(move.bar)}</text>
+    <At point={inward(if bench.has_chalk { -7 } else { 0 })}>
+      <text y="8">{bars.name(move.bar)}</text>
+    </At>
+    if @forecast is some(forecast) { <At point={inward(18)}><Chalk forecast={forecast}/></At> }
   </g>
 }

@@ -1,9 +1,11 @@
 // One bar, with an end to push on each side of the lid.
 import ./bar_end { BarEnd }
 import ./bars { Bar, Move, Way, is_lettered }
+import ./bench
 import ./layout { bar_reach, bar_width }
 import ./scene { Scene }
 import ./shapes { Sliding }
+import ./words
 
 // Every bar is drawn lying across. Swapping x and y stands a numbered one upright.
 pub view Along(bar: Bar, children: view()) {
@@ -41,11 +43,19 @@ pub view Carried(bar: Bar, scene: Scene, children: view()) {
 }
 
 pub view BarView(bar: Bar, scene: Scene, is_clear: Bool) {
+  // The arrow keys push both ways from one end, so a screen reader is told of both on coming to it.
+  live chalked = Way.all.filter_map(way => {
+    move = Move { bar, way }
+    "{words.direction(move)} {(try bench.chalk_on(move)).name}"
+  })
+
   <Carried bar={bar} scene={scene}>
     <Along bar={bar}>
       <Plank class="wood" class.clear={is_clear} reach={bar_reach}/>
       <Plank class="edge" class.clear={is_clear} reach={bar_reach}/>
     </Along>
-    for way in Way.all.reversed() { <BarEnd move={Move { bar, way }}/> }
+    <g role="group" aria-label={(["Bar {bars.name(bar)}"] + @chalked).join(", ")}>
+      for way in Way.all.reversed() { <BarEnd move={Move { bar, way }}/> }
+    </g>
   </Carried>
 }

@@ -3,6 +3,7 @@ import router
 import storage
 import ./attempt { Attempt, Deed, Outcome }
 import ./bars { Crossing, Move, Square }
+import ./knowledge { Forecast, Knowledge }
 import ./maker { Design, Grade }
 import ./notices
 import ./preferences
@@ -48,6 +49,16 @@ pub live crossed_out: List<Square> = if @attempt.is_open {
   @sketch.crossed_out(@ink, @attempt.lock)
 } else {
   []
+}
+
+live known = Knowledge.of(@attempt.start, @attempt.history)
+
+pub live has_chalk = preferences.chosen.has_chalk and not @attempt.is_open
+
+pub fn chalk_on(move: Move) -> Forecast? {
+  if not @has_chalk { return none }
+  heeded = if preferences.chosen.inks_what_is_felt { @known } else { Knowledge {} }
+  heeded.forecast(@sketch, @attempt.pose, move)
 }
 
 pub live scene = Scene.after(@attempt, @attempt.history.size, jolt.running)

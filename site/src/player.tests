@@ -46,3 +46,8 @@ pub fn open_the_box(tab: BrowserTab) {
   for move in first_puzzle().opening() { push(tab, move) }
   tab.click("Pull the drawer")
 }
+
+// Makes pushes that are written as in "6 down, E right".
+pub fn play(tab: BrowserTab, pushes: Str) {
+  for push in pushes.split(',') { tab.click("Push bar {push.trim()}") }
+}

@@ -6,6 +6,7 @@ pub data Preferences {
   inks_what_is_felt: Bool = true,
   has_tracing_on_lid: Bool = false,
   has_sound: Bool = true,
+  has_chalk: Bool = true,
 }
 
 Preferences is Json
@@ -18,3 +19,5 @@ pub fn set_inking(is_on: Bool) { @saved.change(it => it.inks_what_is_felt = is_o
 pub fn set_tracing_on_lid(is_on: Bool) { @saved.change(it => it.has_tracing_on_lid = is_on) }
 
 pub fn set_sound(is_on: Bool) { @saved.change(it => it.has_sound = is_on) }
+
+pub fn set_chalk(is_on: Bool) { @saved.change(it => it.has_chalk = is_on) }

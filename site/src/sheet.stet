@@ -109,5 +109,8 @@ pub view SheetOptions() {
     <Switch is_on={preferences.chosen.inks_what_is_felt} on.flip={preferences.set_inking(value)}>
       "Ink what I've felt"
     </Switch>
+    <Switch is_on={preferences.chosen.has_chalk} on.flip={preferences.set_chalk(value)}>
+      "Chalk the bars"
+    </Switch>
   </div>
 }
