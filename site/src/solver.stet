@@ -1,5 +1,5 @@
-// Finds the fewest moves that free the drawer, by searching breadth first. Making one box takes
-// hundreds of searches, so this works on a packed copy of the lock.
+// Finds the fewest moves that free the drawer, or that reach a pose, by searching breadth first.
+// Making one box takes hundreds of searches, so this works on a packed copy of the lock.
 import ./bars { Bar, Move, Pose, all_moves, bar_count, shifted }
 import ./lock { Lock, Tooth }
 import ./puzzle { opens }
@@ -51,8 +51,40 @@ fn slide(pose: Packed, move: Move, teeth: [Tooth]) -> Packed? {
   next
 }
 
-fn is_free(lock: Lock, pose: Packed) -> Bool {
-  lock.latches.all(latch => Int(stop_of(pose, latch.bar)) == 1 + latch.release.sign)
+pub type Goal = free_drawer | pose(Pose)
+
+fn Goal.is_met(self, lock: Lock, packed: Packed) -> Bool {
+  claim every plain: Pose {
+    if stands_for(packed, plain) { result == leads_to(lock, plain, [], self) }
+  }
+
+  match self {
+    :free_drawer =>
+      lock.latches.all(latch => Int(stop_of(packed, latch.bar)) == 1 + latch.release.sign)
+    :pose(pose) => {
+      for bar, stop in pose {
+        if Int(stop_of(packed, bar)) != stop { return false }
+      }
+
+      true
+    }
+  }
+}
+
+// Every one of the moves slides, and the goal is met after the last.
+pub spec fn leads_to(lock: Lock, pose: Pose, moves: [Move], goal: Goal) -> Bool {
+  move = moves.first() else {
+    return if goal is :pose(wanted) { pose == wanted } else { lock.is_free(pose) }
+  }
+
+  lock.push(pose, move) is :slides(next) and leads_to(lock, next, moves[1..], goal)
+}
+
+// The way leads to the goal, and no other is shorter. It's none only if there's no way.
+pub spec fn is_shortest(lock: Lock, start: Pose, found: List<Move>?, goal: Goal) -> Bool {
+  (if found is some(way) { leads_to(lock, start, way, goal) }) and every other: List<Move> {
+    if leads_to(lock, start, other, goal) { found is some(way) and way.size <= other.size }
+  }
 }
 
 // A pose that the search has reached, by a move from an earlier visit. The first has no such move.
@@ -83,6 +115,22 @@ pub fn shortest_way(lock: Lock, start: Pose) -> List<Move>? {
     if opens(lock, start, other) { result is some(way) and way.size <= other.size }
   }
 
+  prove every way: List<Move> {
+    opens(lock, start, way) == leads_to(lock, start, way, :free_drawer)
+  } by {
+    opening_is_freeing(lock, start, way)
+  }
+
+  shortest_ways(lock, start, [:free_drawer])[0]
+}
+
+// One search serves all the goals, since a master box can have tens of thousands of poses.
+pub fn shortest_ways(lock: Lock, start: Pose, goals: [Goal]) -> List<List<Move>?> {
+  require lock.fits(start)
+  claim result.size == goals.size
+  claim every i, goal in goals { is_shortest(lock, start, result[i], goal) }
+
+  var ways: List<List<Move>?> = List.filled(goals.size, none)
   teeth_of = List.filled_by(bar_count, bar => lock.teeth.filter(tooth => tooth.crossing.has(bar)))
   var visits: List<Visit> = [Visit { pose: pack(start), reached_by: none, way: proof_only([]) }]
   var seen = Set.of([pack(start)]), at = 0
@@ -94,19 +142,29 @@ pub fn shortest_way(lock: Lock, start: Pose) -> List<Move>? {
     invariant are_visited(visits, seen)
     invariant if at < visits.size { are_in_order(visits, at) }
     invariant every i in 0..at { is_searched(lock, visits, visits[i], all_moves) }
+    invariant ways.size == goals.size
+    invariant every i, goal in goals { is_settled(lock, start, visits, at, ways[i], goal) }
 
     pose = visits[at].pose
-    if is_free(lock, pose) {
-      proof a_walk_opens(lock, start, visits[at].way, [])
-      prove every other: List<Move> {
-        if opens(lock, start, other) { visits[at].way.size <= other.size }
-      } by {
-        no_way_is_missed(lock, visits, at, start, 0, other)
+    for tried, goal in goals {
+      invariant ways.size == goals.size
+      invariant every i in 0..tried { is_settled(lock, start, visits, at + 1, ways[i], goals[i]) }
+      invariant every i in tried..goals.size {
+        is_settled(lock, start, visits, at, ways[i], goals[i])
       }
 
-      return way_to(visits, at)
+      if ways[tried] is not none or not goal.is_met(lock, pose) { continue }
+      proof a_walk_leads_on(lock, start, visits[at].way, [], goal)
+      prove every other: List<Move> {
+        if leads_to(lock, start, other, goal) { visits[at].way.size <= other.size }
+      } by {
+        no_way_is_missed(lock, visits, at, start, 0, other, goal)
+      }
+
+      ways[tried] = way_to(visits, at)
     }
 
+    if ways.all(way => way is not none) { return ways }
     for tried, move in all_moves {
       invariant at < visits.size and visits[at].pose == pose
       invariant are_linked(visits)
@@ -116,6 +174,7 @@ pub fn shortest_way(lock: Lock, start: Pose) -> List<Move>? {
       invariant are_in_order(visits, at)
       invariant every i in 0..at { is_searched(lock, visits, visits[i], all_moves) }
       invariant is_searched(lock, visits, visits[at], all_moves[..tried])
+      invariant every i, goal in goals { is_settled(lock, start, visits, at + 1, ways[i], goal) }
 
       proof slide_is_push(lock, pose, move, teeth_of[move.bar])
       next = slide(pose, move, teeth_of[move.bar]) else continue
@@ -128,9 +187,13 @@ pub fn shortest_way(lock: Lock, start: Pose) -> List<Move>? {
     at += 1
   }
 
-  prove every other: List<Move> { not opens(lock, start, other) } by {
-    no_way_is_missed(lock, visits, at, start, 0, other)
+  prove every i, goal in goals {
+    every other: List<Move> {
+      ways[i] is not none or not leads_to(lock, start, other, goal)
+    }
+  } by {
+    if ways[i] is none { no_way_is_missed(lock, visits, at, start, 0, other, goal) }
   }
 
-  none
+  ways
 }

@@ -68,3 +68,15 @@ test "a plain search finds no shortcut in the harder boxes" {
   puzzle = maker.build(maker.Design { grade, number: 7 })
   expect plain_distance(puzzle.lock, puzzle.start()) == puzzle.opening().size
 }
+
+test "one search finds each goal's own way, or that it has none" {
+  (right, down) = (Move { bar: 0, way: :forth }, Move { bar: 6, way: :forth })
+  lock = lock_with([[true; 3], [false, true, false], [false, true, false]])
+  var lowered: Pose = [0; 12], walled_in: Pose = [0; 12]
+  lowered[6] = 1
+  walled_in[0] = 2
+  goals: List<Goal> = [:free_drawer, :pose(walled_in), :pose(lowered), :pose([0; 12])]
+  expected: List<List<Move>?> = [[down, right, right], none, [down], []]
+  expect shortest_ways(lock, [0; 12], goals) == expected
+  expect shortest_ways(lock, [0; 12], []).is_empty()
+}

@@ -52,13 +52,21 @@ spec fn walk(lock: Lock, start: Pose, way: [Move]) -> Pose? {
   next
 }
 
-proof fn a_walk_opens(lock: Lock, start: Pose, way: [Move], rest: [Move]) {
-  claim if walk(lock, start, way) is some(pose) and opens(lock, pose, rest) {
-    opens(lock, start, way + rest)
+proof fn a_walk_leads_on(lock: Lock, start: Pose, way: [Move], rest: [Move], goal: Goal) {
+  claim if walk(lock, start, way) is some(pose) and leads_to(lock, pose, rest, goal) {
+    leads_to(lock, start, way + rest, goal)
   }
 
   if way.last() is some(move) {
-    a_walk_opens(lock, start, way[..way.size - 1], [move] + rest)
+    a_walk_leads_on(lock, start, way[..way.size - 1], [move] + rest, goal)
+  }
+}
+
+proof fn opening_is_freeing(lock: Lock, pose: Pose, way: [Move]) {
+  claim opens(lock, pose, way) == leads_to(lock, pose, way, :free_drawer)
+
+  if way.first() is some(move) and lock.push(pose, move) is :slides(next) {
+    opening_is_freeing(lock, next, way[1..])
   }
 }
 
@@ -97,17 +105,37 @@ spec fn are_in_order(visits: [Visit], at: Int) -> Bool {
   }
 }
 
-// The drawer isn't free here, and wherever one of these moves leads has been reached as well.
+// Wherever one of these moves leads has been reached as well.
 spec fn is_searched(lock: Lock, visits: [Visit], visit: Visit, moves: [Move]) -> Bool {
-  not lock.is_free(unpacked(visit.pose)) and every move in moves {
+  every move in moves {
     if lock.push(unpacked(visit.pose), move) is :slides(next) {
       reaches(visits, next, visit.way.size + 1)
     }
   }
 }
 
-// A way in has to leave the poses that have been searched, so it's at least as long as the way to
-// the first one that hasn't.
+spec fn is_unmet(lock: Lock, visits: [Visit], count: Int, goal: Goal) -> Bool {
+  every i in 0..count { not leads_to(lock, unpacked(visits[i].pose), [], goal) }
+}
+
+// The goal has its shortest way, or else none of the first `count` visits meets it.
+spec fn is_settled(
+  lock: Lock,
+  start: Pose,
+  visits: [Visit],
+  count: Int,
+  found: List<Move>?,
+  goal: Goal,
+) -> Bool {
+  if found is none {
+    is_unmet(lock, visits, count, goal)
+  } else {
+    is_shortest(lock, start, found, goal)
+  }
+}
+
+// A way to an unmet goal has to leave the poses that have been searched, so it's at least as long
+// as the way to the first one that hasn't.
 proof fn no_way_is_missed(
   lock: Lock,
   visits: [Visit],
@@ -115,15 +143,17 @@ proof fn no_way_is_missed(
   pose: Pose,
   steps: Int,
   way: [Move],
+  goal: Goal,
 ) {
   require 0 <= at <= visits.size and if at < visits.size { are_in_order(visits, at) }
   require every i in 0..at { is_searched(lock, visits, visits[i], all_moves) }
-  claim if reaches(visits, pose, steps) and opens(lock, pose, way) {
+  require is_unmet(lock, visits, at, goal)
+  claim if reaches(visits, pose, steps) and leads_to(lock, pose, way, goal) {
     at < visits.size and visits[at].way.size <= steps + way.size
   }
 
   if way.first() is some(move) and lock.push(pose, move) is :slides(next) {
     bars.no_move_is_left_out(move)
-    no_way_is_missed(lock, visits, at, next, steps + 1, way[1..])
+    no_way_is_missed(lock, visits, at, next, steps + 1, way[1..], goal)
   }
 }
