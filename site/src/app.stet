@@ -7,6 +7,7 @@ import ./commands
 import ./letter { Letter }
 import ./masthead { Masthead }
 import ./notices { Notices }
+import ./places { Places }
 import ./preferences
 import ./replay
 import ./replay_controls { ReplayControls }
@@ -44,6 +45,7 @@ view Page() {
       } else {
         <Tools/>
         <ChalkKey/>
+        <Places/>
       }
       <Sheet scene={replay.scene}/>
       <SheetOptions/>

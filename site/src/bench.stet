@@ -6,12 +6,14 @@ import ./bars { Crossing, Move, Square }
 import ./knowledge { Forecast, Knowledge }
 import ./maker { Design, Grade }
 import ./notices
+import ./pins { Pin, Pins, Place }
 import ./preferences
 import ./scene { Scene }
 import ./shelf { Shelf, Work }
 import ./sketch { Sketch }
 import ./solver
 import ./sound
+import ./ways
 
 const first_design = Design { grade: :apprentice, number: 1 }
 
@@ -38,6 +40,7 @@ pub var attempt = Attempt(@puzzle)
 pub var sketch = Sketch {}
 pub var close_up = bars.all_crossings[0]
 pub var hints_taken = 0
+var pinned = Pins {}
 
 // The shortest way to the drawer, from when the player asks until their next deed.
 pub var hint: List<Move>? = none
@@ -60,6 +63,13 @@ pub fn chalk_on(move: Move) -> Forecast? {
   heeded = if preferences.chosen.inks_what_is_felt { @known } else { Knowledge {} }
   heeded.forecast(@sketch, @attempt.pose, move)
 }
+
+pub live places: List<Place> = [Place { pin: none, pose: @attempt.start }] + @pinned.places()
+pub live can_pin = @pinned.next(@attempt) is not none
+
+// How many sure pushes away each of the places is.
+pub live distances = ways.sure_ways(@attempt, @places.map(place => place.pose))
+  .map(way => way?.size else panic("every place stays in reach"))
 
 pub live scene = Scene.after(@attempt, @attempt.history.size, jolt.running)
 
@@ -126,6 +136,18 @@ pub fn pencil(square: Square) {
   save()
 }
 
+pub fn add_pin() {
+  read_the_shelf()
+  @pinned.add(@attempt)
+  save()
+}
+
+pub fn remove_pin(pin: Pin) {
+  read_the_shelf()
+  @pinned.remove(pin)
+  save()
+}
+
 // Puts a box on the bench as it was left. The address names it, so that it can be shared.
 fn bring_out(chosen: Design) {
   read_the_shelf()
@@ -160,12 +182,13 @@ fn lay_out(work: Work) {
   @design = work.design
   @attempt = work.attempt(@puzzle)
   @sketch = work.sketch()
+  @pinned = work.pinned(@attempt)
   @close_up = @attempt.last_knock()?.crossing else bars.all_crossings[0]
   @hints_taken = work.hints_taken
   @hint = none
 }
 
-fn work_so_far() -> Work { Work.of(@design, @attempt, @sketch, @hints_taken) }
+fn work_so_far() -> Work { Work.of(@design, @attempt, @sketch, @hints_taken, @pinned) }
 
 // A tab that was frozen can miss another's save. So whatever leads to a save begins with this, or
 // it would write an old game over a newer one. If there's news, the slot calls `catch_up` at once.

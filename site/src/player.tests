@@ -51,3 +51,6 @@ pub fn open_the_box(tab: BrowserTab) {
 pub fn play(tab: BrowserTab, pushes: Str) {
   for push in pushes.split(',') { tab.click("Push bar {push.trim()}") }
 }
+
+// The list of places, each as in "Pin I 2 steps away".
+pub fn places(tab: BrowserTab) -> List<Text> { tab.texts(css(".place")) }

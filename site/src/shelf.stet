@@ -1,15 +1,28 @@
 // The boxes that the player has worked on, as they're saved.
 import json { Json }
 import ./attempt { Attempt, Deed }
-import ./bars { Square }
+import ./bars { Pose, Square, Stop, bar_count }
 import ./lock { Mark }
 import ./maker { Design }
+import ./pins { Pins }
 import ./puzzle { Puzzle }
 import ./sketch { Sketch }
+import ./ways
 
 pub const capacity = 40
 
 pub data Guess { square: Square, mark: Mark }
+
+// Pin I is number 1. These may be any numbers, so that a pin that makes no sense is all that's
+// lost.
+pub data SavedPin { number: Int, stops: List<Int> }
+
+fn SavedPin.pose(self) -> Pose? {
+  if @stops.size != bar_count { return none }
+  var pose: Pose = [0; 12]
+  for bar, stop in @stops { pose[bar] = try Stop.of(stop) }
+  pose
+}
 
 // This has the player's deeds and not the bars' places. They go through the rules again when the
 // box is taken down, so no saved text can put one bar inside another.
@@ -19,9 +32,16 @@ pub data Work {
   guesses: List<Guess> = [],
   hints_taken: Int = 0,
   is_opened: Bool = false,
+  pins: List<SavedPin> = [],
 }
 
-pub fn Work.of(design: Design, attempt: Attempt, sketch: Sketch, hints_taken: Int) -> Work {
+pub fn Work.of(
+  design: Design,
+  attempt: Attempt,
+  sketch: Sketch,
+  hints_taken: Int,
+  pinned: Pins,
+) -> Work {
   claim result.design == design and result.hints_taken == hints_taken
   claim result.is_opened == attempt.is_open
 
@@ -31,13 +51,39 @@ pub fn Work.of(design: Design, attempt: Attempt, sketch: Sketch, hints_taken: In
     guesses: sketch.guesses.map((square, mark) => Guess { square, mark }),
     hints_taken,
     is_opened: attempt.is_open,
+    pins: saved_pins(pinned),
   }
+}
+
+fn saved_pins(pinned: Pins) -> List<SavedPin> {
+  var saved = List<SavedPin>()
+  for pin, kept in pinned.poses {
+    if kept is some(pose) {
+      saved.push(SavedPin { number: pin + 1, stops: pose.map(stop => Int(stop)) })
+    }
+  }
+
+  saved
 }
 
 pub fn Work.attempt(self, puzzle: Puzzle) -> Attempt { Attempt.after(puzzle, @deeds) }
 
 pub fn Work.sketch(self) -> Sketch {
   Sketch { guesses: Map.of(@guesses, guess => (guess.square, guess.mark)) }
+}
+
+pub fn Work.pinned(self, attempt: Attempt) -> Pins {
+  // Whatever the saved text says, a walk can get to every pin.
+  claim every kept in result.poses {
+    if kept is some(pose) { ways.is_in_reach(attempt, pose) }
+  }
+
+  var pinned = Pins {}
+  for pin in 0..pins.most {
+    pinned.poses[pin] = @pins.first_where(saved => saved.number == pin + 1)?.pose()
+  }
+
+  pinned.in_reach(attempt)
 }
 
 // A full shelf gives up its boxes in this order.
@@ -49,7 +95,8 @@ pub fn Work.progress(self) -> Progress {
   claim (result == :opened) == @is_opened
 
   if @is_opened { return :opened }
-  if @deeds.is_empty() and @guesses.is_empty() and @hints_taken == 0 { :untouched } else { :begun }
+  is_blank = @deeds.is_empty() and @guesses.is_empty() and @pins.is_empty()
+  if is_blank and @hints_taken == 0 { :untouched } else { :begun }
 }
 
 pub proof fn saved_work_comes_back(
@@ -58,12 +105,14 @@ pub proof fn saved_work_comes_back(
   attempt: Attempt,
   sketch: Sketch,
   hints_taken: Int,
+  pinned: Pins,
 ) {
   require attempt.is_at(puzzle)
 
-  spec work = Work.of(design, attempt, sketch, hints_taken)
+  spec work = Work.of(design, attempt, sketch, hints_taken, pinned)
   claim work.attempt(puzzle) == attempt
   claim work.sketch() == sketch
+  claim work.pinned(attempt) == pinned.in_reach(attempt)
 }
 
 // The latest work comes first.

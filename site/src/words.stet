@@ -68,3 +68,7 @@ pub fn hint(way: [Move]) -> (Text, Text) {
     "The drawer is {way.size.with_noun("step", "steps")} from free.",
   )
 }
+
+pub fn distance(steps: Int) -> Text {
+  if steps == 0 { "here" } else { "{steps.with_noun("step", "steps")} away" }
+}

@@ -14,7 +14,8 @@ view GradeButton(grade: Grade, on.choose) {
 
 pub view Workshop(on.close) {
   fn start_over() {
-    detail = "The bars go back to where they began, and your tracing is rubbed out."
+    detail =
+      "The bars go back to where they began, your tracing is rubbed out, and your pins are removed."
     if await dialog.confirm(
       "Start this box over?",
       detail: detail,

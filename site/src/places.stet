@@ -1,0 +1,33 @@
+// The start and the pins, with how far off each one is.
+import icons { Icon }
+import ./bench
+import ./pins { Place }
+import ./words
+
+view PlaceRow(place: Place, distance: Int) {
+  <li class.here={distance == 0}>
+    <span class="place"><b>{place.name()}</b>" "<small>{words.distance(distance)}</small></span>
+    if place.pin is some(pin) {
+      <button
+        class="icon ghost small"
+        aria-label="Remove {place.name()}"
+        on.click={bench.remove_pin(pin)}
+      >
+        <Icon name={icons.x}/>
+      </button>
+    }
+  </li>
+}
+
+pub view Places() {
+  <div class="places" role="group" aria-label="Pins" tabindex="-1">
+    <button disabled={not bench.can_pin} on.click={bench.add_pin()}>
+      <Icon name={icons.pin}/>"Pin this position"
+    </button>
+    <ul>
+      for i, place in bench.places key place.name() {
+        <PlaceRow place={place} distance={bench.distances[i]}/>
+      }
+    </ul>
+  </div>
+}
