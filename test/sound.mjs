@@ -64,6 +64,17 @@ test("with sound on, every push and pull sounds, and rings the right bar's note"
   }
 });
 
+test("each step of a walk rings its bar's note", async () => {
+  await page.visit();
+  await page.run(listen);
+  for (const push of ["6 down", "2 up", "E right"]) await pitchesOf(`Push bar ${push}`);
+  await page.run(() => document.querySelector(".place").click());
+  await page.runUntil(".places .here");
+  const pitches = await page.run(() => hear());
+  const rung = pitches.filter((pitch) => Object.values(notes).includes(pitch));
+  assert.deepEqual(rung, [notes.E, notes[2], notes[6]]);
+});
+
 test("nothing sounds while sound is off, even after something has", async () => {
   await page.visit();
   await page.run(listen);

@@ -45,6 +45,9 @@ var pinned = Pins {}
 // The shortest way to the drawer, from when the player asks until their next deed.
 pub var hint: List<Move>? = none
 
+// The place that a walk has come to, until the next deed.
+pub var arrived_at: Place? = none
+
 live ink = if preferences.chosen.inks_what_is_felt { @attempt.felt() } else { Map() }
 pub live strokes = @sketch.under_ink(@ink)
 
@@ -96,6 +99,7 @@ action jolt() {
 
 // The notices go before the shelf is read, so that any damage that's found there is still reported.
 pub fn act(deed: Deed) -> ignorable Outcome? {
+  walk.stop()
   notices.clear()
   read_the_shelf()
   carry_out(deed)
@@ -107,6 +111,7 @@ fn carry_out(deed: Deed) -> ignorable Outcome? {
   outcome = try @attempt.act(deed)
   if outcome is :knocked(_, _, square) { @close_up = square.crossing }
   @hint = none
+  @arrived_at = none
   jolt()
   sound.play(outcome)
   save()
@@ -114,12 +119,44 @@ fn carry_out(deed: Deed) -> ignorable Outcome? {
 }
 
 pub fn step_back() {
+  walk.stop()
   if @attempt.step_back() is not none { notices.clear() }
   read_the_shelf()
   if @attempt.step_back() is some(move) { carry_out(:push(move)) }
 }
 
+// The start has no pin.
+pub fn walk_to(pin: Pin?) {
+  if place_elsewhere(pin) is not none { notices.clear() }
+  read_the_shelf()
+  if place_elsewhere(pin) is some(place) and not @attempt.is_open { walk(place) }
+}
+
+fn place_elsewhere(pin: Pin?) -> Place? {
+  @places.first_where(place => place.pin == pin and place.pose != @attempt.pose)
+}
+
+// Each step is worked out from where the bars are just then, so none can be stale.
+action walk(place: Place) {
+  restart if running
+
+  loop {
+    carry_out(:push(ways.step_toward(@attempt, place.pose) else panic("a place stays in reach")))
+    if @attempt.pose == place.pose { break }
+    await sleep(250ms)
+    notices.clear()
+    read_the_shelf()
+
+    // News of another tab's move stops the walk, but it would still run on to its next wait.
+    if not walk.running { return }
+  }
+
+  // Its pin may have been removed on the way.
+  if @places.has(place) { @arrived_at = place }
+}
+
 pub fn ask_for_hint() {
+  walk.stop()
   read_the_shelf()
   if @hint is not none or @attempt.is_open { return }
   @hint = solver.shortest_way(@attempt.lock, @attempt.pose) else panic("every move can be undone")
@@ -178,6 +215,12 @@ pub fn start_over() {
 }
 
 fn lay_out(work: Work) {
+  // Another tab's pencil mark or pin leaves a walk alone, and so does taking down the same box.
+  if work.design != @design or work.deeds != @attempt.deeds() {
+    walk.stop()
+    @arrived_at = none
+  }
+
   jolt.stop()
   @design = work.design
   @attempt = work.attempt(@puzzle)

@@ -6,7 +6,9 @@ import ./words
 
 view PlaceRow(place: Place, distance: Int) {
   <li class.here={distance == 0}>
-    <span class="place"><b>{place.name()}</b>" "<small>{words.distance(distance)}</small></span>
+    <button class="place plain" on.click={bench.walk_to(place.pin)}>
+      <b>{place.name()}</b>" "<small>{words.distance(distance)}</small>
+    </button>
     if place.pin is some(pin) {
       <button
         class="icon ghost small"

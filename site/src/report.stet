@@ -14,7 +14,10 @@ pub view Report(scene: Scene) {
       "{replay.reel.title}, seen through the wood: {replay.position} of {replay.length}.",
     )
   } else if scene.latest is some(outcome) {
-    (words.describe(outcome), words.advise(outcome, bench.puzzle))
+    (
+      bench.arrived_at.map(words.arrival) else words.describe(outcome),
+      words.advise(outcome, bench.puzzle),
+    )
   } else {
     (
       "Twelve bars cross under the lid, and lock the drawer.",

@@ -1,6 +1,7 @@
 // What the page says about the things that happen to the box.
 import ./attempt { Outcome }
 import ./bars { Move, Square, Way, name }
+import ./pins { Place }
 import ./puzzle { Puzzle }
 import ./sketch { Stroke }
 
@@ -71,4 +72,8 @@ pub fn hint(way: [Move]) -> (Text, Text) {
 
 pub fn distance(steps: Int) -> Text {
   if steps == 0 { "here" } else { "{steps.with_noun("step", "steps")} away" }
+}
+
+pub fn arrival(at: Place) -> Text {
+  if at.pin is none { "Back at the start." } else { "Back at {at.name()}." }
 }
