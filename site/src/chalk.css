@@ -10,4 +10,4 @@ path { fill: none; stroke: #fff; stroke-width: 4.5; stroke-linecap: round; strok
 
 .chalk-key { display: flex; flex-wrap: wrap; gap: 0.15rem 0.6rem; margin: 0; padding: 0 }
 li { display: flex; gap: 0.2rem; align-items: center; margin: 0; color: var(--faded); font-size: 0.85rem }
-svg { width: 1.1rem }
+svg { flex: none; width: 1.1rem }

@@ -19,6 +19,10 @@ pub view Chalk(forecast: Forecast) {
   </g>
 }
 
+pub view ChalkSwatch(forecast: Forecast) {
+  <svg viewBox="-15 -15 30 30" aria-hidden="true"><Chalk forecast={forecast}/></svg>
+}
+
 // A bar's end is described to a screen reader by its forecast's line in the key.
 pub fn id_in_key(forecast: Forecast) -> HtmlName { "chalk-{forecast.name}" }
 
@@ -27,7 +31,7 @@ pub view ChalkKey() {
     <ul class="chalk-key" aria-label="Key to the chalk">
       for forecast in Forecast.all {
         <li>
-          <svg viewBox="-15 -15 30 30" aria-hidden="true"><Chalk forecast={forecast}/></svg>
+          <ChalkSwatch forecast={forecast}/>
           <span id={id_in_key(forecast)}>{forecast.name}</span>
         </li>
       }

@@ -1,8 +1,11 @@
 import widgets/dialog { Dialog }
 import widgets/shortcuts
 import ./bars { Stop }
+import ./chalk { ChalkSwatch }
 import ./commands
+import ./knowledge { Forecast }
 import ./layout { step }
+import ./words
 
 // One crossing with its lid off. Its notch is an L, down the left side and along the bottom.
 view Cutaway(column: Stop, row: Stop, children: view()) {
@@ -51,6 +54,21 @@ pub view Help(on.close) {
       "The "
       <b>"tracing sheet"</b>
       " slides with the bars. Choose a crossing on it, and pencil your guesses in the close-up."
+    </p>
+    <p>
+      <b>"Chalk"</b>
+      " on a bar's end forecasts its push, which aims at one square of each crossing on that bar. "
+      "The first of these that fits is chalked. With ink off, only your pencil counts."
+    </p>
+    <ul>
+      for forecast in Forecast.all {
+        <li><ChalkSwatch forecast={forecast}/><span><b>"{forecast.name}: "</b>{words.grounds(forecast)}</span></li>
+      }
+    </ul>
+    <p>
+      <b>"Pin"</b>
+      " up to five positions. Choose a pin, or Start, and the bars walk there by the fewest sure "
+      "pushes. Each counts as a step, and a push, a pull, Step back or a hint ends the walk."
     </p>
     <p>"With a keyboard, type a bar's letter or number, and then use the arrow keys."</p>
     <shortcuts.Sheet commands={commands.general}/>

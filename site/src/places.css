@@ -6,6 +6,6 @@ ul { display: contents }
 li { display: flex; align-items: center; margin: 0; border: 1px solid #ffffff2e; border-radius: var(--radius) }
 li.here { border-color: var(--brass) }
 
-.place { flex: 1; display: grid; padding: 0.15rem 0 0.15rem 0.55rem; line-height: 1.15; white-space: nowrap; text-align: start }
+.place { flex: 1; display: grid; gap: 0; justify-content: start; padding: 0.15rem 0 0.15rem 0.55rem; line-height: 1.15; white-space: nowrap; text-align: start }
 li:not(.here) .place:hover b { text-decoration: underline }
 small { color: var(--faded); font-size: 0.85rem }

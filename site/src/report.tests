@@ -51,3 +51,11 @@ test "the help says that some bars may never move" {
   tab.click("How it works")
   expect tab.has_text(css("dialog"), "Some bars may never move")
 }
+
+test "the help explains chalk and pins" {
+  tab = open_quietly("/")
+  tab.click("How it works")
+  expect tab.texts(css("dialog li b")) == ["stopped:", "sure:", "doubtful:", "hopeful:", "untried:"]
+  expect tab.count(css("dialog li .chalk")) == 5
+  expect tab.has_text(css("dialog"), "Choose a pin, or Start, and the bars walk there")
+}

@@ -1,6 +1,7 @@
 // What the page says about the things that happen to the box.
 import ./attempt { Outcome }
 import ./bars { Move, Square, Way, name }
+import ./knowledge { Forecast }
 import ./pins { Place }
 import ./puzzle { Puzzle }
 import ./sketch { Stroke }
@@ -68,6 +69,14 @@ pub fn hint(way: [Move]) -> (Text, Text) {
     "Try pushing bar {name(move.bar)} {direction(move)}.",
     "The drawer is {way.size.with_noun("step", "steps")} from free.",
   )
+}
+
+pub table grounds(forecast: Forecast) -> Str {
+  :stopped  => "a knock has shown that one of the six squares is wood."
+  :sure     => "the bars have stood at all six before."
+  :doubtful => "one where they haven't stood is pencilled as wood."
+  :hopeful  => "one where they haven't stood is pencilled as a notch."
+  :untried  => "anything else."
 }
 
 pub fn distance(steps: Int) -> Text {
