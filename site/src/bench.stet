@@ -225,7 +225,7 @@ fn lay_out(work: Work) {
   @design = work.design
   @attempt = work.attempt(@puzzle)
   @sketch = work.sketch()
-  @pinned = work.pinned(@attempt)
+  @pinned = work.pinned().in_reach(@attempt)
   @close_up = @attempt.last_knock()?.crossing else bars.all_crossings[0]
   @hints_taken = work.hints_taken
   @hint = none

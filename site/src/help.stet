@@ -62,7 +62,10 @@ pub view Help(on.close) {
     </p>
     <ul>
       for forecast in Forecast.all {
-        <li><ChalkSwatch forecast={forecast}/><span><b>"{forecast.name}: "</b>{words.grounds(forecast)}</span></li>
+        <li>
+          <ChalkSwatch forecast={forecast}/>
+          <span><b>"{forecast.name}: "</b>{words.grounds(forecast)}</span>
+        </li>
       }
     </ul>
     <p>

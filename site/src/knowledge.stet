@@ -24,17 +24,36 @@ pub fn Knowledge.of(start: Pose, history: [Entry]) -> Knowledge {
   }
 
   // A long attempt comes back to the same poses again and again.
-  var poses = Set.of([start]), known = Knowledge {}
-  for entry in history {
-    _ = poses.add(entry.pose)
-    if entry.outcome.knock() is some(square) { _ = known.wood.add(square) }
+  poses = Set.of([start] + history.map(entry => entry.pose))
+  Knowledge {
+    been_to: squares_under(poses.keys()),
+    wood: Set.of(history.filter_map(entry => entry.outcome.knock())),
+  }
+}
+
+fn squares_under(poses: [Pose]) -> Set<Square> {
+  claim every square: Square {
+    result.has(square) == any pose in poses { square.crossing.square_at(pose) == square }
   }
 
-  for pose in poses {
-    for crossing in all_crossings { _ = known.been_to.add(crossing.square_at(pose)) }
+  var squares = Set<Square>()
+  for at, pose in poses {
+    invariant every square: Square {
+      squares.has(square) == poses[..at].any(it => square.crossing.square_at(it) == square)
+    }
+
+    spec before = squares
+    for done, crossing in all_crossings {
+      invariant every square: Square {
+        squares.has(square)
+          == (before.has(square) or all_crossings[..done].any(it => it.square_at(pose) == square))
+      }
+
+      _ = squares.add(crossing.square_at(pose))
+    }
   }
 
-  known
+  squares
 }
 
 pub type Forecast = stopped | sure | doubtful | hopeful | untried
@@ -43,6 +62,16 @@ pub type Forecast = stopped | sure | doubtful | hopeful | untried
 spec fn aims_at(pose: Pose, move: Move, square: Square) -> Bool {
   next = shifted(pose, move) else return false
   square.crossing.has(move.bar) and square.crossing.square_at(next) == square
+}
+
+fn aim(pose: Pose, move: Move) -> List<Square>? {
+  claim (result is none) == (pose[move.bar] == 1 + move.way.sign)
+  claim if result is some(squares) {
+    every square: Square { squares.has(square) == aims_at(pose, move, square) }
+  }
+
+  next = try shifted(pose, move)
+  all_crossings.filter(it => it.has(move.bar)).map(it => it.square_at(next))
 }
 
 // It's none for a push past the last stop.
@@ -70,8 +99,7 @@ pub fn Knowledge.forecast(self, sketch: Sketch, pose: Pose, move: Move) -> Forec
 
   claim if pose[move.bar] == 1 + move.way.sign { result is none }
 
-  next = try shifted(pose, move)
-  aimed_at = all_crossings.filter(it => it.has(move.bar)).map(it => it.square_at(next))
+  aimed_at = try aim(pose, move)
   if aimed_at.any(square => @wood.has(square)) { return :stopped }
   unknown = aimed_at.filter(square => not @been_to.has(square))
   if unknown.is_empty() { return :sure }

@@ -53,6 +53,10 @@ pub fn Pins.remove(edit self, pin: Pin) {
 
 // The pins that are in use, by name.
 pub fn Pins.places(self) -> List<Place> {
+  claim every place: Place {
+    result.has(place) == (place.pin is some(pin) and @poses[pin] == place.pose)
+  }
+
   var places = List<Place>()
   for pin in 0..most {
     if @poses[pin] is some(pose) { places.push(Place { pin, pose }) }

@@ -7,7 +7,6 @@ import ./maker { Design }
 import ./pins { Pins }
 import ./puzzle { Puzzle }
 import ./sketch { Sketch }
-import ./ways
 
 pub const capacity = 40
 
@@ -17,7 +16,13 @@ pub data Guess { square: Square, mark: Mark }
 // lost.
 pub data SavedPin { number: Int, stops: List<Int> }
 
+spec fn SavedPin.has_stops_of(self, pose: Pose) -> Bool {
+  @stops.size == bar_count and every bar in 0..bar_count { @stops[bar] == pose[bar] }
+}
+
 fn SavedPin.pose(self) -> Pose? {
+  claim every pose: Pose { (result == pose) == @has_stops_of(pose) }
+
   if @stops.size != bar_count { return none }
   var pose: Pose = [0; 12]
   for bar, stop in @stops { pose[bar] = try Stop.of(stop) }
@@ -56,6 +61,12 @@ pub fn Work.of(
 }
 
 fn saved_pins(pinned: Pins) -> List<SavedPin> {
+  claim every it in result {
+    1 <= it.number <= 5 and pinned.poses[it.number - 1] is some(pose) and it.has_stops_of(pose)
+  }
+
+  claim every pin, kept in pinned.poses { kept is none or result.any(it => it.number == pin + 1) }
+
   var saved = List<SavedPin>()
   for pin, kept in pinned.poses {
     if kept is some(pose) {
@@ -72,10 +83,9 @@ pub fn Work.sketch(self) -> Sketch {
   Sketch { guesses: Map.of(@guesses, guess => (guess.square, guess.mark)) }
 }
 
-pub fn Work.pinned(self, attempt: Attempt) -> Pins {
-  // Whatever the saved text says, a walk can get to every pin.
-  claim every kept in result.poses {
-    if kept is some(pose) { ways.is_in_reach(attempt, pose) }
+pub fn Work.pinned(self) -> Pins {
+  claim every pin, kept in result.poses {
+    kept == @pins.first_where(saved => saved.number == pin + 1)?.pose()
   }
 
   var pinned = Pins {}
@@ -83,7 +93,7 @@ pub fn Work.pinned(self, attempt: Attempt) -> Pins {
     pinned.poses[pin] = @pins.first_where(saved => saved.number == pin + 1)?.pose()
   }
 
-  pinned.in_reach(attempt)
+  pinned
 }
 
 // A full shelf gives up its boxes in this order.
@@ -112,7 +122,7 @@ pub proof fn saved_work_comes_back(
   spec work = Work.of(design, attempt, sketch, hints_taken, pinned)
   claim work.attempt(puzzle) == attempt
   claim work.sketch() == sketch
-  claim work.pinned(attempt) == pinned.in_reach(attempt)
+  claim work.pinned() == pinned
 }
 
 // The latest work comes first.
