@@ -1,6 +1,6 @@
 // Plays whole games on the page, beside a model that shares none of its rules.
 import random
-import test_tabs { BrowserTab, css }
+import test_tabs { BrowserTab, css, wait }
 import ./bars { Bar, Pose }
 import ./lock { Lock }
 import ./player { open_quietly }
@@ -9,7 +9,7 @@ import ./words
 with test_tabs
 
 // Most pushes are refused, so `onward` gets a game further in.
-type Turn = push(Move) | onward | pull | step_back | again | reload
+type Turn = push(Move) | onward | pull | step_back | again | reload | pin | walk(place: Int)
 
 // What the player did and where it left the bars. Any one of the blockers may tremble.
 data Frame { deed: Deed, pose: Pose, has_slid: Bool = false, blockers: List<Bar> = [] }
@@ -33,7 +33,14 @@ fn plain_frame(lock: Lock, pose: Pose, deed: Deed) -> Frame {
   Frame { deed, pose: if has_slid { next } else { pose }, has_slid, blockers }
 }
 
-data Model { lock: Lock, pose: Pose, frames: List<Frame> = [], steps: List<Move> = [] }
+// The places are the start, and then the pins.
+data Model {
+  lock: Lock,
+  pose: Pose,
+  places: List<Pose>,
+  frames: List<Frame> = [],
+  steps: List<Move> = [],
+}
 
 fn Model.act(edit self, deed: Deed) {
   frame = plain_frame(@lock, @pose, deed)
@@ -45,14 +52,60 @@ fn Model.act(edit self, deed: Deed) {
   if @frames.last() != frame { @frames.push(frame) }
 }
 
-fn expect_shown(tab: BrowserTab, frame: Frame, reads_stops: Bool) {
+// A push is sure if its bar has stood at the new stop with each bar that it crosses where that is.
+fn Model.sure_push(self, pose: Pose, move: Move) -> Pose? {
+  var next = pose
+  next[move.bar] = try bars.Stop.of(pose[move.bar] + move.way.sign)
+  stood = [@places[0]] + @frames.map(frame => frame.pose)
+  for other in 0..12 {
+    if (other < 6) == (move.bar < 6) { continue }
+    if not stood.any(it => it[move.bar] == next[move.bar] and it[other] == next[other]) {
+      return none
+    }
+  }
+
+  next
+}
+
+fn Model.distance(self, place: Pose) -> Int {
+  var reached = Set.of([@pose]), distance = 0
+  while not reached.has(place) {
+    for pose in reached.keys() {
+      reached.extend(bars.all_moves.filter_map(move => @sure_push(pose, move)))
+    }
+
+    distance += 1
+  }
+
+  distance
+}
+
+// Any shortest way will do, so this follows the one that the page takes.
+fn walk_on_both(tab: BrowserTab, edit model: Model, place: Int) {
+  tab.click(css(".places li:nth-child({place + 1}) .place"))
+  for left in reverse 0..model.distance(model.places[place]) {
+    said = player.report(tab)
+    move = bars.all_moves.first_where(it => if left == 0 {
+      said.starts_with("Back at") and model.sure_push(model.pose, it) == model.places[place]
+    } else {
+      said == words.describe(:slid(it)) and model.sure_push(model.pose, it) is not none
+    })
+
+    model.act(:push(move else panic("that isn't a sure push: {said}")))
+    expect model.distance(model.places[place]) == left
+    wait(260ms)
+  }
+}
+
+fn expect_shown(tab: BrowserTab, frame: Frame, reads_stops: Bool, may_have_walked: Bool = false) {
   if reads_stops {
     expect player.drawn_stops(tab) == frame.pose.map(stop => "{stop}").join("")
   }
 
   if frame.deed is :push(move) {
     sliding = "Bar {bars.name(move.bar)} slides {words.direction(move)}."
-    expect (player.report(tab) == sliding) == frame.has_slid
+    said = player.report(tab)
+    expect (said == sliding or (may_have_walked and said.starts_with("Back at"))) == frame.has_slid
   }
 
   lit = css(".blocker:has(.bar-end)")
@@ -73,7 +126,7 @@ fn way_in(model: Model) -> List<Move> {
 // Reading where the bars are drawn needs Chromium, which is too slow for many games.
 fn check_game(design: Design, turns: [Turn], reads_stops: Bool = false) {
   made = maker.build(design)
-  var model = Model { lock: made.lock, pose: made.start() }
+  var model = Model { lock: made.lock, pose: made.start(), places: [made.start()] }
   tab = open_quietly("/?box={design.code()}")
   for turn in turns {
     next = way_in(model).first() else break
@@ -83,6 +136,11 @@ fn check_game(design: Design, turns: [Turn], reads_stops: Bool = false) {
       :pull => act_on_both(tab, edit model, :pull)
       :again => act_on_both(tab, edit model, model.frames.last()?.deed else :pull)
       :reload => tab.reload()
+      :walk(place) => walk_on_both(tab, edit model, place % model.places.size)
+      :pin => if model.places.size <= 5 and not model.places.has(model.pose) {
+        tab.click("Pin this position")
+        model.places.push(model.pose)
+      }
       :step_back => if model.steps.last() is some(move) {
         tab.click("Step back")
         model.act(:push(move.reversed()))
@@ -90,7 +148,14 @@ fn check_game(design: Design, turns: [Turn], reads_stops: Bool = false) {
     }
 
     expect tab.is_disabled("Step back") == model.steps.is_empty()
-    if model.frames.last() is some(frame) { expect_shown(tab, frame, reads_stops) }
+    expect tab.texts(css(".place small"))
+      == model.places.map(it => words.distance(model.distance(it)))
+    expect tab.count(css(".box [data-forecast=sure]"))
+      == bars.all_moves.count(move => model.sure_push(model.pose, move) is not none)
+
+    if model.frames.last() is some(frame) {
+      expect_shown(tab, frame, reads_stops, may_have_walked: turn is :walk(_) | :pin)
+    }
   }
 
   for move in way_in(model) { act_on_both(tab, edit model, :push(move)) }
@@ -120,6 +185,21 @@ test "a random game is drawn, saved and replayed as it was played" {
     kinds = [push, push, push, :onward, :onward, :pull, :step_back, :again, :reload]
     kinds[rng.below(kinds.size)]
   })
+
+  check_game(chosen, turns)
+}
+
+test "a random game with pins and walks is chalked, measured and replayed as it was played" {
+  set_time_limit(120s)
+  chosen = Design { grade: each(Grade.journeyman, Grade.master), number: 4 }
+  var rng = random.stream(chosen.number, Int(chosen.grade)), turns = List<Turn>()
+  for round in 0..4 {
+    for _ in 0..3 {
+      turns.extend([:onward, :push(bars.all_moves[rng.below(bars.all_moves.size)])])
+    }
+
+    turns.extend([:pin, :onward, :walk(rng.below(round + 2))])
+  }
 
   check_game(chosen, turns)
 }
