@@ -209,6 +209,23 @@ test("any phone on its side shows the box and all that's said of it, from first 
   assert.deepEqual(wrong, []);
 });
 
+test("five pins fit a phone either way up, and leave the box and the report showing", async () => {
+  for (const [width, height] of [[320, 640], [568, 320], [667, 280], [844, 390]]) {
+    await page.visit({ width, height });
+    for (const push of pushes.slice(1)) {
+      await press(push);
+      await page.run(() => document.querySelector(".places > button").click());
+    }
+
+    await showAt(2000);
+    assert.equal((await middlesOf(".place")).length, 6);
+    assert.deepEqual([...await offScreen(boxAndReport), ...await coveredControls()], []);
+    const overflowing = await page.run(() => [...document.querySelectorAll("html, .places li")]
+      .filter((it) => it.scrollWidth > it.clientWidth).length);
+    assert.equal(overflowing, 0);
+  }
+});
+
 test("a desktop has a large box beside the report, and an upright phone has it above", async () => {
   for (const [width, height] of [[1280, 800], [1280, 400], [1000, 600], [390, 844], [320, 480]]) {
     await page.visit({ width, height });
