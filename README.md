@@ -46,13 +46,18 @@ These are proved, for every box and every run of pushes.
 | A replay's scenes go by whole steps, from the start to where the bars are. A blocked deed in it has a trembler, which is a true blocker. | scene.stet |
 | Step back's move always slides, and undoes the latest step that hasn't been undone. It only runs out at the start. | attempt.stet |
 | The search behind a hint finds a way that frees the drawer, and no way is shorter. | solver.stet |
-| An attempt and its pencil marks come back the same from what's saved of them, and a shelf that has work on it reads back the same from its JSON, and isn't called damaged. | attempt.stet, shelf.stet |
+| An attempt, its pencil marks and its pins come back the same from what's saved of them, and a shelf that has work on it reads back the same from its JSON, and isn't called damaged. | attempt.stet, shelf.stet |
 | Putting a box on the shelf changes no other, and drops one only if it has 40 others: the oldest untouched, or else the oldest opened, or else the oldest. So a half-solved box never goes while an untouched or opened one could. A box is untouched exactly when nothing is saved of it but its name. Looking a box up gives its saved work, if there is any. | shelf.stet |
 | Start over needs a yes in a dialog. The shelf is saved in just one place, and only after a call to read it again. | app.stet |
 | Resuming a box as the page loads saves nothing, and nor does news from another tab. | app.stet |
 | Each square that's worked out as felt is true of the real lock. | attempt.stet |
 | A touch of the pencil changes its own square, and no other. | sketch.stet |
 | The score counts every guess at a crossing that has a tooth, and no other. Given true ink, a square is crossed out exactly when its crossing has a tooth and the mark on top is false. | sketch.stet |
+| A forecast is the first of the five that fits, and only a push past the last stop has none. What it takes as felt is just the squares that the bars have stood at and the knocks. With those, a sure push always slides and a stopped one always knocks. | knowledge.stet |
+| The way to a place is made of sure pushes, no such way is shorter, and one is found if there is any. A walk's next push begins that way, and always slides. | ways.stet, solver.stet |
+| Forecasts and ways give nothing away. A forecast is fixed by the start, the history and the pencil, and two attempts with the same start and history get the same ways, whatever their locks. | knowledge.stet, ways.stet |
+| No push or pull puts a place out of reach of sure pushes. | ways.stet |
+| A new pin keeps where the bars stand, under the lowest free name. It's refused exactly at the start, at a pin, with five in use, or once the drawer is open. Adding or removing one changes no other, and the check as a box is loaded drops just those that are out of reach. | pins.stet |
 | Every push and pull that the box answers is passed on to be sounded. Each outcome has some tones, and a trembler's note is among them. | bench.stet, sound.stet |
 | In the drawings' measures, a tooth lies over the square that the rules say it's in. | layout.stet |
 
@@ -67,7 +72,9 @@ These are only tested:
 
 - That a box gets made, has its grade's depth, teeth and latches, and is the one that it has always been. The tests try 100 boxes of each grade, and slow/every_box.sh tries all 299,997.
 - That just the blocker is seen to tremble, or is lit if motion is reduced; that the wood is solid until it's seen to clear; that a replay's step ends before the next, and its slider doesn't glide; that no control covers another; and that the box and the report fit on ten sizes of phone on its side. test/seen.mjs measures these in Chromium, on the first box.
-- That the page draws, saves and replays the game that was played. bench.tests plays seven games beside a plain model.
+- That the page draws, saves and replays the game that was played. bench.tests plays nine games beside a plain model, two of them with pins and walks.
+- That each bar's end shows its own forecast and gives it to a screen reader, what the two switches do to chalk, and the order of the list of places. test/seen.mjs measures that the marks are at least 11 px wide on a phone of 667 by 375, and clear of the lid.
+- A walk's pace, what ends it and what doesn't, and what's reported on arriving (walk.tests).
 - All else that the page draws and says, including the final figures, and that the ink leaves out nothing that was felt.
 - That damage to a saved shelf loses no entry that it didn't touch, and that the loss of one is reported. shelf.tests damages generated shelves. Damage that leaves a valid shelf isn't noticed, such as one digit for another, or a cut that joins two entries into one.
 - When each notice comes and goes, and which box the workshop names.
@@ -76,7 +83,7 @@ These are only tested:
 - That an outcome's tones reach the speaker while sound is on, that none starts while it's off, and that the game plays and saves the same whichever call of the browser's Web Audio fails (test/sound.mjs).
 - That a game outlasts a browser that's killed. test/crash.mjs takes away the storage that such a browser loses.
 
-Two things are checked as the page runs, wherever they aren't proved: that a search starts with every tooth in a notch, and that a replay's position is within its history.
+Three things are checked as the page runs, wherever they aren't proved: that a search starts with every tooth in a notch, that every listed place has a sure way to it, and that a replay's position is within its history.
 
 The tests hear which notes are played, but not how loud they are or how they sound.
 
@@ -84,13 +91,15 @@ The tests hear which notes are played, but not how loud they are or how they sou
 
 | Part | Files in site/src |
 |-|-|
-| Rules, with no vars or views | bars, lock, puzzle, solver, maker, attempt, sketch, shelf, grip, layout, scene, words |
+| Rules, with no vars or views | bars, lock, puzzle, solver, maker, attempt, sketch, knowledge, ways, pins, shelf, grip, layout, scene, words |
 | Only for proofs and tests | solver_proof, inspection |
 | State | bench, replay, preferences, commands, sound |
-| The box | box_view, bar_view, bar_end, drawer, lid, mechanism, keepsake, materials, shapes |
-| The rest of the page | app, masthead, report, notices, sheet, tracing, close_up, letter, replay_controls, workshop, help |
+| The box | box_view, bar_view, bar_end, chalk, drawer, lid, mechanism, keepsake, materials, shapes |
+| The rest of the page | app, masthead, report, notices, places, sheet, tracing, close_up, letter, replay_controls, workshop, help |
 
 The shelf is in the storage area `:unsent`. One that an earlier version left in `:local` is used until the first save, and is never changed. A damaged text is copied aside at the next save, to "shelf.unread" if none of it could be read, and otherwise to "shelf.replaced".
+
+A pin is saved as its number and twelve stops, and any whole numbers can be read there, so a pin that makes no sense is all that's lost. Anything else in their place is damage to the box's entry.
 
 A link or a saved game holds only a box's grade and number. So a change to maker.stet's choices changes everyone's boxes, and a saved game's pushes would then land on another lock. maker.tests pins three boxes in full and 300 by a fingerprint. Run slow/every_box.sh after a change to the maker, the puzzle or the solver.
 
