@@ -65,6 +65,7 @@ pub fn sure_ways(attempt: Attempt, poses: [Pose]) -> List<List<Move>?> {
 
   known = Knowledge.of(attempt.start, attempt.history)
   lock = worst_lock(known)
+  proof what_is_known_is_true(attempt)
   prove every pose in poses {
     every way: List<Move> {
       surely_leads(known, attempt.pose, way, pose) == leads_to(lock, attempt.pose, way, :pose(pose))
@@ -114,7 +115,8 @@ pub proof fn no_deed_strands_a_place(
   claim if is_sure_way(before, way, place) { is_sure_way(after, back + way, place) }
 
   spec known = Knowledge.of(after.start, after.history)
-  prove is_true_of(known, after.lock) and has_been_at(known, before.pose)
+  what_is_known_is_true(after)
+  prove has_been_at(known, before.pose)
   more_knowledge_loses_no_way(
     Knowledge.of(before.start, before.history),
     known,
@@ -132,6 +134,21 @@ spec fn has_been_at(known: Knowledge, pose: Pose) -> Bool {
 spec fn is_true_of(known: Knowledge, lock: Lock) -> Bool {
   (every square in known.wood { not known.been_to.has(square) }) and every pose: Pose {
     if has_been_at(known, pose) { lock.fits(pose) }
+  }
+}
+
+// A tooth has had room at every square that the player has been to, and had none at a knock.
+proof fn what_is_known_is_true(attempt: Attempt) {
+  require Knowledge.of(attempt.start, attempt.history) returns _
+
+  spec known = Knowledge.of(attempt.start, attempt.history)
+  claim is_true_of(known, attempt.lock)
+  claim has_been_at(known, attempt.pose)
+
+  prove every square in known.been_to {
+    every tooth in attempt.lock.teeth {
+      if tooth.crossing == square.crossing { tooth.notches[square.column][square.row] }
+    }
   }
 }
 
