@@ -37,11 +37,7 @@ fn squares_under(poses: [Pose]) -> Set<Square> {
   }
 
   var squares = Set<Square>()
-  for at, pose in poses {
-    invariant every square: Square {
-      squares.has(square) == poses[..at].any(it => square.crossing.square_at(it) == square)
-    }
-
+  for pose in poses {
     spec before = squares
     for done, crossing in all_crossings {
       invariant every square: Square {

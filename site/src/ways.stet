@@ -158,7 +158,6 @@ proof fn sure_is_sliding(known: Knowledge, real: Lock, from: Pose, way: [Move], 
   claim if surely_leads(known, from, way, to) { leads_to(real, from, way, :pose(to)) }
 
   if way.first() is some(move) and shifted(from, move) is some(next) {
-    prove (known.forecast(Sketch {}, from, move) == :sure) == has_been_at(known, next)
     if has_been_at(known, next) { sure_is_sliding(known, real, next, way[1..], to) }
   }
 }
