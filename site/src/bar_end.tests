@@ -105,3 +105,16 @@ test "a pull that's too short for a step doesn't push the bar the other way" {
   drag_down(tab, "Push bar 1 up", [13.0])
   expect drawn_stops(tab) == "221012110221"
 }
+
+// The mark is rubbed out at the bar's last stop, while the finger is still down.
+test "a drag that begins on a chalk mark can go there and back" {
+  set_time_limit(120s)
+  tab = touch_tab()
+  (x, y) = middle_of(tab, test_tabs.css("#bar-6-back .chalk"))
+  tab.finger_down(body(), x, y)
+  for distance in [-22.0, -44.0, -70.0] { tab.finger_move(body(), x, y + distance) }
+  expect drawn_stops(tab) == "221012010221"
+  for distance in [-22.0, 0.0] { tab.finger_move(body(), x + 60.0, y + distance) }
+  tab.finger_up()
+  expect drawn_stops(tab) == "221012210221"
+}
