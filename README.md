@@ -16,7 +16,8 @@ It's written in Stet, whose pages are experimental. It has only been tried in Ch
 - **Tap a bar's end** to push it one step, or **drag it** until a tooth stops it. Each bar has three stops. With a keyboard, type the bar's letter or number, and use the arrows.
 - **Some bars may never move.** When one of those stops a push, the advice says so.
 - **Use the tracing sheet.** Choose a crossing, and pencil notches or wood in its close-up. What your pushes have shown for certain is inked in for you, unless you turn that off. The sheet slides with the bars, and can be laid on the lid.
-- **Chalk** on a bar's end forecasts its push, while the box is shut, and never prevents it. A push aims at six squares, one at each of its bar's crossings, and you've been to a square if its two bars have stood at those stops together in this attempt. The first of these that fits is the forecast: *stopped* if a knock has shown one of the six to be wood, *sure* if you've been to all six, *doubtful* if one that you haven't been to is pencilled as wood, *hopeful* if one is pencilled as a notch, and otherwise *untried*. A push past the last stop gets none. With ink off, chalk goes by the pencil alone, and "Chalk the bars" hides it.
+- **Chalk** on a bar's end forecasts its push, while the box is shut, and never prevents it. A push aims at six squares, one at each of its bar's crossings, and you've been to a square if its two bars have stood at those stops together in this attempt. The first of these that fits is the forecast: *stopped* if a knock has shown one of the six to be wood, *sure* if you've been to all six, *doubtful* if one that you haven't been to is pencilled as wood, *hopeful* if one is pencilled as a notch, and otherwise *untried*, which is a question mark. A push past the last stop gets none. With ink off, chalk goes by the pencil alone, and "Chalk the bars" hides it.
+- **Chalk on the drawer** has the letter of each bar that has trembled at a pull in this attempt, in alphabetical order, while the box is shut. It never prevents a pull or changes one. Each letter's mark goes by those pulls, and by the rule that a bar lets go at just one end of its travel. It's *stopped* (holding the drawer) at the middle stop or where the bar has trembled at a pull, and *sure* (let go) at the end opposite one where it has. A bar that has only trembled at its middle stop is *untried* at both ends, since chalk never gives away the hidden lock. Nothing is read into which of several bars trembled, or how many latches a grade has. With ink off every letter is untried, and "Chalk the bars" hides them.
 - **Pin this position** keeps where all twelve bars stand, under the lowest free name from Pin I to Pin V. The start and a pinned position can't be pinned. Start and each pin say how many sure pushes away they are, whatever the switches say. Pins are saved with their box, Start over removes them, and they don't show once the drawer is open. A saved pin is left out, with no notice, if sure pushes can't reach it or it has no name of its own from I to V.
 - **Choose Start or a pin** to walk there by a shortest run of sure pushes. The first step comes at once, and then four a second, each an ordinary push. A push, a pull, Step back, a hint, another walk, Start over, a change of box, a reload or another tab's move in this box ends the walk. Nothing else does, so it goes on if you pencil, pin, or choose the place that it's passing. If you remove the pin that it's heading for, it still goes there, but the report doesn't name the pin.
 - **Step back** reverses a step, and counts as one. **Hint** gives the next move of a shortest way in.
