@@ -8,7 +8,7 @@ table outline(forecast: Forecast) -> Str {
   :sure     => "M-10 1L-3 9L10-9"
   :doubtful => "M0-10L10 9H-10Z"
   :hopeful  => "M-10 0a10 10 0 0 0 20 0a10 10 0 0 0-20 0"
-  :untried  => "M-7 0H7"
+  :untried  => "M-6-6C-6-12 6-12 6-5.5C6-1.5 0-1.5 0 3M0 10.5V10.6"
 }
 
 // Chalk wouldn't show on pale wood, so each mark is on a patch of slate.

@@ -100,3 +100,13 @@ test "the key has five different marks, and no chalk shows once the drawer is op
   wait(5s)
   expect tab.is_visible("Replay") and tab.count(css(".chalk")) == 0
 }
+
+test "the untried mark is a question mark on the bars, in the key and in the help" {
+  hook_and_dot =
+    "[data-forecast=untried] path[d='M-6-6C-6-12 6-12 6-5.5C6-1.5 0-1.5 0 3M0 10.5V10.6']"
+  tab = open_quietly("/")
+  expect tab.count(css(".bar-end {hook_and_dot}")) == marked(tab, :untried).size
+  expect tab.count(css(".chalk-key {hook_and_dot}")) == 1
+  tab.click("How it works")
+  expect tab.count(css("dialog {hook_and_dot}")) == 1
+}
