@@ -1,12 +1,20 @@
-// What the player knows for certain, and what that and their pencil say of a push. Nothing here is
-// given the hidden lock, so nothing here can give it away.
+// What the player knows for certain, and what that and their pencil say of a push or a latch.
+// Nothing here is given the hidden lock, so nothing here can give it away.
 import ./attempt { Attempt, Entry }
-import ./bars { Crossing, Move, Pose, Square, all_crossings, shifted }
+import ./bars { Bar, Crossing, Move, Pose, Square, Stop, all_crossings, bar_count, shifted }
 import ./lock { Mark }
 import ./sketch { Sketch }
 
-// The squares that the player has been to, and those that a knock has shown to be wood.
-pub data Knowledge { been_to: Set<Square> = Set(), wood: Set<Square> = Set() }
+// A bar trembled at a pull while it stood at this stop.
+pub data Hold { bar: Bar, stop: Stop }
+
+// The squares that the player has been to, those that a knock has shown to be wood, and what the
+// pulls have shown.
+pub data Knowledge {
+  been_to: Set<Square> = Set(),
+  wood: Set<Square> = Set(),
+  holds: Set<Hold> = Set(),
+}
 
 // The square's two bars have stood at its stops together.
 spec fn has_been_to(start: Pose, history: [Entry], square: Square) -> Bool {
@@ -28,7 +36,13 @@ pub fn Knowledge.of(start: Pose, history: [Entry]) -> Knowledge {
   Knowledge {
     been_to: squares_under(poses.keys()),
     wood: Set.of(history.filter_map(entry => entry.outcome.knock())),
+    holds: Set.of(history.filter_map(hold_in)),
   }
+}
+
+fn hold_in(entry: Entry) -> Hold? {
+  :held(bar) = entry.outcome else return none
+  Hold { bar, stop: entry.pose[bar] }
 }
 
 fn squares_under(poses: [Pose]) -> Set<Square> {
@@ -112,4 +126,25 @@ pub proof fn a_sure_push_slides_and_a_stopped_one_knocks(
   spec forecast = Knowledge.of(attempt.start, attempt.history).forecast(sketch, attempt.pose, move)
   claim if forecast == :sure { attempt.lock.push(attempt.pose, move) is :slides(_) }
   claim if forecast == :stopped { attempt.lock.push(attempt.pose, move) is :knocks(_, _) }
+}
+
+// The bars that have trembled at a pull, in alphabetical order.
+pub fn Knowledge.latch_bars(self) -> List<Bar> {
+  var found = List<Bar>()
+  for bar in 0..bar_count {
+    if @has_held(bar) { found.push(bar) }
+  }
+
+  found
+}
+
+fn Knowledge.has_held(self, bar: Bar) -> Bool { @holds.any(hold => hold.bar == bar) }
+
+// A latch lets go at just one end of its bar's travel. So it always holds at the middle stop, and a
+// pull there can't tell which end that is.
+pub fn Knowledge.latch_forecast(self, pose: Pose, bar: Bar) -> Forecast {
+  if not @has_held(bar) { return :untried }
+  stop = pose[bar]
+  if stop == 1 or @holds.has(Hold { bar, stop }) { return :stopped }
+  if @holds.has(Hold { bar, stop: 2 - stop }) { :sure } else { :untried }
 }

@@ -1,7 +1,8 @@
 import random
 import ./attempt { Deed }
-import ./bars { Stop, all_moves }
+import ./bars { all_moves }
 import ./maker { Design, Grade }
+import ./puzzle { Puzzle }
 
 const f_left = Move { bar: 5, way: :back }
 const six_down = Move { bar: 11, way: :forth }
@@ -74,4 +75,78 @@ test "in a random game every forecast is the plain one, and comes true if it's c
   }
 
   expect met.has(:sure) and met.has(:stopped)
+}
+
+// Each latch that's known after these deeds, as in "C sure".
+fn latches_after(design: Design, deeds: [Deed]) -> Text {
+  attempt = Attempt.after(maker.build(design), deeds)
+  known = Knowledge.of(attempt.start, attempt.history)
+  known.latch_bars()
+    .map(bar => "{bars.name(bar)} {known.latch_forecast(attempt.pose, bar).name}")
+    .join(", ")
+}
+
+test "only a pull shows a latch" {
+  first = Design { grade: :apprentice, number: 1 }
+  expect latches_after(first, []) == "" and latches_after(first, [:push(f_left)]) == ""
+  expect latches_after(first, [:push(f_left), :pull]) == "F stopped"
+}
+
+// Both bars start at the middle stop, and let go to the right.
+test "a bar that has only trembled at its middle stop is untried at either end" {
+  (holding, c_left) = (Design { grade: :master, number: 3 }, Move { bar: 2, way: :back })
+  expect latches_after(holding, [:pull]) == "C stopped"
+  expect latches_after(holding, [:pull, :push(c_left)]) == "C untried"
+  expect latches_after(holding, [:pull, :push(c_left), :pull]) == "C stopped"
+
+  (letting_go, e_right) = (Design { grade: :master, number: 40 }, Move { bar: 4, way: :forth })
+  expect latches_after(letting_go, [:pull, :push(e_right)]) == "E untried"
+}
+
+// This tries each end that the bar might let go at, and keeps those that agree with every pull.
+fn plain_latch_forecast(attempt: Attempt, bar: Bar) -> Forecast? {
+  pulls = attempt.history.filter(entry => entry.outcome == :held(bar))
+  if pulls.is_empty() { return none }
+  ends = [0, 2].filter(end => pulls.all(pull => pull.pose[bar] != end))
+  if not ends.has(attempt.pose[bar]) { return :stopped }
+  if ends.size == 1 { :sure } else { :untried }
+}
+
+// The maker's way, with pulls and detours strewn along it.
+fn wandering(puzzle: Puzzle, edit rng: random.Rng) -> List<Deed> {
+  var attempt = Attempt(puzzle)
+  for onward in puzzle.opening() {
+    stray = all_moves[rng.below(all_moves.size)]
+    has_strayed = attempt.act(:push(stray)) is some(:slid(_))
+    if rng.below(4) == 0 and not puzzle.lock.is_free(attempt.pose) { _ = attempt.act(:pull) }
+    if has_strayed { _ = attempt.act(:push(stray.reversed())) }
+    _ = attempt.act(:push(onward))
+  }
+
+  attempt.deeds()
+}
+
+test "in a random game each latch's mark is the plain one, and is true of the lock" {
+  set_time_limit(120s)
+  var met = Set<Forecast>()
+  for number in 1..=24 {
+    made = maker.build(Design { grade: Grade.all[number % 3], number })
+    var rng = random.stream(number, 0), attempt = Attempt(made)
+    for deed in wandering(made, edit rng) {
+      _ = attempt.act(deed)
+      known = Knowledge.of(attempt.start, attempt.history)
+      expect known.latch_bars().map(bar => Int(bar))
+        == [0, 1, 2, 3, 4, 5].filter(bar => plain_latch_forecast(attempt, bar) is not none)
+
+      for bar in known.latch_bars() {
+        forecast = known.latch_forecast(attempt.pose, bar)
+        is_holding = made.lock.latches.any(it => it.bar == bar and not it.is_released(attempt.pose))
+        expect forecast == plain_latch_forecast(attempt, bar)
+        expect forecast == :untried or is_holding == (forecast == :stopped)
+        _ = met.add(forecast)
+      }
+    }
+  }
+
+  expect met == Set.of([Forecast.stopped, Forecast.sure, Forecast.untried])
 }
