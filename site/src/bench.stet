@@ -2,7 +2,7 @@
 import router
 import storage
 import ./attempt { Attempt, Deed, Outcome }
-import ./bars { Crossing, Move, Square }
+import ./bars { Bar, Crossing, Move, Square }
 import ./knowledge { Forecast, Knowledge }
 import ./maker { Design, Grade }
 import ./notices
@@ -58,13 +58,20 @@ pub live crossed_out: List<Square> = if @attempt.is_open {
 }
 
 live known = Knowledge.of(@attempt.start, @attempt.history)
+live heeded = if preferences.chosen.inks_what_is_felt { @known } else { Knowledge {} }
 
 pub live has_chalk = preferences.chosen.has_chalk and not @attempt.is_open
 
 pub fn chalk_on(move: Move) -> Forecast? {
   if not @has_chalk { return none }
-  heeded = if preferences.chosen.inks_what_is_felt { @known } else { Knowledge {} }
-  heeded.forecast(@sketch, @attempt.pose, move)
+  @heeded.forecast(@sketch, @attempt.pose, move)
+}
+
+// With ink off the letters stay, and only their marks forget what has been felt.
+pub live chalk_on_drawer: List<(Bar, Forecast)> = if @has_chalk {
+  @known.latch_bars().map(bar => (bar, @heeded.latch_forecast(@attempt.pose, bar)))
+} else {
+  []
 }
 
 pub live places: List<Place> = [Place { pin: none, pose: @attempt.start }] + @pinned.places()

@@ -150,7 +150,7 @@ fn check_game(design: Design, turns: [Turn], reads_stops: Bool = false) {
     expect tab.is_disabled("Step back") == model.steps.is_empty()
     expect tab.texts(css(".place small"))
       == model.places.map(it => words.distance(model.distance(it)))
-    expect tab.count(css(".box [data-forecast=sure]"))
+    expect tab.count(css(".bar-end [data-forecast=sure]"))
       == bars.all_moves.count(move => model.sure_push(model.pose, move) is not none)
 
     if model.frames.last() is some(frame) {

@@ -1,6 +1,9 @@
 // The front of the case, and the drawer in it.
+import ./bars { Bar }
 import ./bench
+import ./chalk { Chalk }
 import ./keepsake { KeepsakeView }
+import ./knowledge { Forecast }
 import ./layout { case_reach, grid_reach }
 import ./scene { Scene }
 
@@ -31,10 +34,13 @@ pub view Drawer(scene: Scene) {
 // The pull comes as soon as the handle is gripped, since a tug never ends in a click. A click with
 // no count had no grip before it, and comes from something like a screen reader.
 view Front() {
+  live chalked = bench.chalk_on_drawer.map(((bar, mark)) => "Bar {bars.name(bar)} {mark.name}")
+
   <g
     class="front"
     role="button"
     aria-label="Pull the drawer"
+    aria-describedby={if @chalked.is_empty() { none } else { "drawer-chalk" }}
     tabindex="0"
     on.pointerdown={if event.button == 0 { bench.act(:pull) }}
     on.click={if event.click_count == 0 { bench.act(:pull) }}
@@ -49,6 +55,25 @@ view Front() {
     for x in [-28, 28] {
       <circle cx={x} cy="34" r="5.5" fill="url(#brass)" stroke="#4a3010"/>
     }
+    if not @chalked.is_empty() {
+      <g id="drawer-chalk" role="img" aria-label={@chalked.join(", ")}>
+        for place, (bar, mark) in bench.chalk_on_drawer key bar {
+          <LatchChalk place={place} bar={bar} mark={mark}/>
+        }
+      </g>
+    }
+  </g>
+}
+
+// A letter shares a patch of slate with its mark. Two fit on the left of the handle, and the third
+// goes on its right.
+view LatchChalk(place: Int, bar: Bar, mark: Forecast) {
+  live left = -210 + 74 * place + (if place < 2 { 0 } else { 130 })
+
+  <g class="latch-chalk" transform="translate({@left} 40)">
+    <rect class="slate" y="-18" width="68" height="36" rx="6"/>
+    <text x="17" y="12">{bars.name(bar)}</text>
+    <g transform="translate(50 0) scale(1.2)"><Chalk forecast={mark}/></g>
   </g>
 }
 

@@ -54,3 +54,21 @@ pub fn play(tab: BrowserTab, pushes: Str) {
 
 // The list of places, each as in "Pin I 2 steps away".
 pub fn places(tab: BrowserTab) -> List<Text> { tab.texts(css(".place")) }
+
+// The chalk on the drawer, as in "B stopped, F sure". A screen reader has to be told the same.
+pub fn drawer_chalk(tab: BrowserTab) -> Text {
+  var chalked = List<Text>()
+  for i, letter in tab.texts(css(".front .latch-chalk text")) {
+    mark = css(".latch-chalk:nth-child({i + 1}) .chalk")
+    chalked.push("{letter} {tab.attribute(mark, "data-forecast") else "unmarked"}")
+  }
+
+  expect tab.count(css(".drawer .chalk")) == chalked.size
+  if tab.attribute("Pull the drawer", "aria-describedby") is some(id) {
+    expect tab.attribute(css("#{id}"), "aria-label") == chalked.map(it => "Bar {it}").join(", ")
+  } else {
+    expect chalked.is_empty() and tab.count(css(".front [aria-label]")) == 0
+  }
+
+  chalked.join(", ")
+}
