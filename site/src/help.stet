@@ -69,6 +69,13 @@ pub view Help(on.close) {
       }
     </ul>
     <p>
+      "The "
+      <b>"drawer"</b>
+      " is chalked with the letter of each bar that has trembled at a pull. Stopped means that the bar "
+      "is holding the drawer, and sure that it has let go. Untried says neither: your pulls haven't "
+      "shown which end it lets go at, or ink is off."
+    </p>
+    <p>
       <b>"Pin"</b>
       " up to five positions. Choose a pin, or Start, and the bars walk there by the fewest sure "
       "pushes. Each counts as a step, and a push, a pull, Step back or a hint ends the walk."

@@ -57,5 +57,6 @@ test "the help explains chalk and pins" {
   tab.click("How it works")
   expect tab.texts(css("dialog li b")) == ["stopped:", "sure:", "doubtful:", "hopeful:", "untried:"]
   expect tab.count(css("dialog li .chalk")) == 5
+  expect tab.has_text(css("dialog"), "the letter of each bar that has trembled at a pull")
   expect tab.has_text(css("dialog"), "Choose a pin, or Start, and the bars walk there")
 }
