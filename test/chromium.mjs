@@ -167,11 +167,17 @@ export async function openSite(folder) {
     }, data, points);
   }
 
+  // What a screen reader is told of the control with this name, after the name itself.
+  async function descriptionOf(label) {
+    const { nodes } = await tell("Accessibility.getFullAXTree");
+    return nodes.find((node) => node.name?.value === label).description?.value ?? "";
+  }
+
   async function close() {
     send("Browser.close");
     await ended;
     await rm(profile, { recursive: true, force: true, maxRetries: 10 });
   }
 
-  return { visit, run, runUntil, press, mouse, colorsAt, close };
+  return { visit, run, runUntil, press, mouse, colorsAt, descriptionOf, close };
 }

@@ -79,6 +79,15 @@ test "the drawer can be tugged with a finger" {
   expect report(tab) == "The drawer is held fast. Bar F trembles."
 }
 
+test "a finger on the drawer's chalk pulls it, though the chalk goes as the drawer opens" {
+  set_time_limit(120s)
+  tab = touch_tab()
+  tab.tap("Pull the drawer")
+  for move in player.first_puzzle().opening() { player.push(tab, move) }
+  tab.tap(test_tabs.css(".front .chalk"))
+  expect report(tab) == "The drawer slides open."
+}
+
 test "the arrow keys move a bar along its own length only" {
   set_time_limit(120s)
   tab = open_quietly("/")

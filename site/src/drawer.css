@@ -5,7 +5,7 @@
 .front:hover .handle { stroke: #ffe9ac }
 .front:focus-visible .stringing { stroke: #fff; stroke-width: 3 }
 .slate { fill: #20282a }
-.latch-chalk text { font-size: 35px; font-weight: 700; text-anchor: middle; fill: #fff }
+.latch-chalk text { font-size: 36px; font-weight: 700; text-anchor: middle; fill: #fff }
 
 .drawer { transition: translate calc(6 * var(--slide-time)) ease-in-out }
 .drawer.open { translate: 0 var(--drawer-travel) }
