@@ -106,6 +106,9 @@ action jolt() {
 
 // The notices go before the shelf is read, so that any damage that's found there is still reported.
 pub fn act(deed: Deed) -> ignorable Outcome? {
+  // Nothing, chalk included, keeps a push or a pull from the box.
+  claim carry_out(deed) called
+
   walk.stop()
   notices.clear()
   read_the_shelf()
@@ -113,6 +116,7 @@ pub fn act(deed: Deed) -> ignorable Outcome? {
 }
 
 fn carry_out(deed: Deed) -> ignorable Outcome? {
+  claim Attempt.act(deed: deed) returned result
   claim if result is some(outcome) { sound.play(outcome) called }
 
   outcome = try @attempt.act(deed)

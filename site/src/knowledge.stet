@@ -1,8 +1,9 @@
 // What the player knows for certain, and what that and their pencil say of a push or a latch.
 // Nothing here is given the hidden lock, so nothing here can give it away.
-import ./attempt { Attempt, Entry }
+import ./attempt { Attempt, Entry, is_true_blocker }
 import ./bars { Bar, Crossing, Move, Pose, Square, Stop, all_crossings, bar_count, shifted }
 import ./lock { Mark }
+import ./puzzle { Puzzle }
 import ./sketch { Sketch }
 
 // A bar trembled at a pull while it stood at this stop.
@@ -29,6 +30,12 @@ pub fn Knowledge.of(start: Pose, history: [Entry]) -> Knowledge {
 
   claim every square: Square {
     result.wood.has(square) == history.any(entry => entry.outcome.knock() == square)
+  }
+
+  claim every hold: Hold {
+    result.holds.has(hold) == any entry in history {
+      entry.outcome == :held(hold.bar) and entry.pose[hold.bar] == hold.stop
+    }
   }
 
   // A long attempt comes back to the same poses again and again.
@@ -130,6 +137,12 @@ pub proof fn a_sure_push_slides_and_a_stopped_one_knocks(
 
 // The bars that have trembled at a pull, in alphabetical order.
 pub fn Knowledge.latch_bars(self) -> List<Bar> {
+  claim every bar: Bar {
+    result.has(bar) == any hold in @holds { hold.bar == bar }
+  }
+
+  claim every i in 1..result.size { result[i - 1] < result[i] }
+
   var found = List<Bar>()
   for bar in 0..bar_count {
     if @has_held(bar) { found.push(bar) }
@@ -143,8 +156,37 @@ fn Knowledge.has_held(self, bar: Bar) -> Bool { @holds.any(hold => hold.bar == b
 // A latch lets go at just one end of its bar's travel. So it always holds at the middle stop, and a
 // pull there can't tell which end that is.
 pub fn Knowledge.latch_forecast(self, pose: Pose, bar: Bar) -> Forecast {
+  // It says all that the pulls have settled, going by which ends the bar might still let go at.
+  spec is_known = any hold in @holds { hold.bar == bar }
+  spec may_be_free = pose[bar] != 1 and not @holds.has(Hold { bar, stop: pose[bar] })
+  spec may_be_free_elsewhere = any end: Stop {
+    end != 1 and end != pose[bar] and not @holds.has(Hold { bar, stop: end })
+  }
+
+  claim match result {
+    :stopped => is_known and not may_be_free
+    :sure => is_known and may_be_free and not may_be_free_elsewhere
+    :untried => not is_known or (may_be_free and may_be_free_elsewhere)
+    else => false
+  }
+
   if not @has_held(bar) { return :untried }
   stop = pose[bar]
   if stop == 1 or @holds.has(Hold { bar, stop }) { return :stopped }
   if @holds.has(Hold { bar, stop: 2 - stop }) { :sure } else { :untried }
+}
+
+// The drawer's chalk never misleads. It takes a puzzle, since no bar of a box that opens can have a
+// latch for each end.
+pub proof fn a_stopped_bar_holds_the_drawer_and_a_sure_one_does_not(
+  puzzle: Puzzle,
+  attempt: Attempt,
+  bar: Bar,
+) {
+  require attempt.is_at(puzzle)
+
+  spec forecast = Knowledge.of(attempt.start, attempt.history).latch_forecast(attempt.pose, bar)
+  spec is_holding = is_true_blocker(attempt.lock, attempt.pose, :pull, bar)
+  claim if forecast == :stopped { is_holding }
+  claim if forecast == :sure { not is_holding }
 }
