@@ -33,13 +33,15 @@ fn plain_frame(lock: Lock, pose: Pose, deed: Deed) -> Frame {
   Frame { deed, pose: if has_slid { next } else { pose }, has_slid, blockers }
 }
 
-// The places are the start, and then the pins.
+// The places are the start, and then the pins. `held_at` has the stops at which each bar has been
+// seen to tremble at a pull.
 data Model {
   lock: Lock,
   pose: Pose,
   places: List<Pose>,
   frames: List<Frame> = [],
   steps: List<Move> = [],
+  held_at: Map<Int, List<Int>> = Map(),
 }
 
 fn Model.act(edit self, deed: Deed) {
@@ -80,6 +82,21 @@ fn Model.distance(self, place: Pose) -> Int {
   distance
 }
 
+// Once a bar has trembled at either end, its mark is the truth. Until then, only the middle is
+// known.
+fn Model.drawer_chalk(self) -> Text {
+  holders = plain_frame(@lock, @pose, :pull).blockers
+  var chalked = List<Text>()
+  for bar in 0..6 {
+    stops = @held_at.get(bar) else continue
+    truth = if holders.has(bar) { "stopped" } else { "sure" }
+    is_known = @pose[bar] == 1 or stops.any(stop => stop != 1)
+    chalked.push("{bars.name(bar)} {if is_known { truth } else { "untried" }}")
+  }
+
+  chalked.join(", ")
+}
+
 // Any shortest way will do, so this follows the one that the page takes.
 fn walk_on_both(tab: BrowserTab, edit model: Model, place: Int) {
   tab.click(css(".places li:nth-child({place + 1}) .place"))
@@ -117,6 +134,13 @@ fn expect_shown(tab: BrowserTab, frame: Frame, reads_stops: Bool, may_have_walke
 fn act_on_both(tab: BrowserTab, edit model: Model, deed: Deed) {
   if deed is :push(move) { player.push(tab, move) } else { tab.click("Pull the drawer") }
   model.act(deed)
+  if deed != :pull { return }
+  said = player.report(tab)
+  for bar in 0..6 {
+    if said.ends_with("Bar {bars.name(bar)} trembles.") {
+      model.held_at.get_or_insert(bar, []).push(model.pose[bar])
+    }
+  }
 }
 
 fn way_in(model: Model) -> List<Move> {
@@ -152,6 +176,7 @@ fn check_game(design: Design, turns: [Turn], reads_stops: Bool = false) {
       == model.places.map(it => words.distance(model.distance(it)))
     expect tab.count(css(".bar-end [data-forecast=sure]"))
       == bars.all_moves.count(move => model.sure_push(model.pose, move) is not none)
+    expect player.drawer_chalk(tab) == model.drawer_chalk()
 
     if model.frames.last() is some(frame) {
       expect_shown(tab, frame, reads_stops, may_have_walked: turn is :walk(_) | :pin)
