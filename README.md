@@ -56,7 +56,7 @@ These are proved, for every box and every run of pushes.
 | The score counts every guess at a crossing that has a tooth, and no other. Given true ink, a square is crossed out exactly when its crossing has a tooth and the mark on top is false. | sketch.stet |
 | A forecast is the first of the five that fits, and only a push past the last stop has none. What it takes as felt is just the squares that the bars have stood at and the knocks. With those, a sure push always slides and a stopped one always knocks. | knowledge.stet |
 | The drawer's letters are just the bars that have trembled at a pull, in alphabetical order. With ink on, a bar that's marked stopped is holding the drawer, one that's marked sure isn't, and one is untried only at an end, when no pull has shown it holding at either end. | knowledge.stet |
-| Every push and pull that reaches the bench is put to the box, whatever is chalked, and gets the box's own answer. | bench.stet |
+| Every push and pull that reaches the bench is put to the box, whatever is chalked. | bench.stet |
 | The way to a place is made of sure pushes, no such way is shorter, and one is found if there is any. A walk's next push begins that way, and always slides. | ways.stet, solver.stet |
 | Forecasts and ways give nothing away. A forecast, on a bar or on the drawer, is fixed by the start, the history and the pencil, and two attempts with the same start and history get the same ways, whatever their locks. | knowledge.stet, ways.stet |
 | No push or pull puts a place out of reach of sure pushes. | ways.stet |
@@ -77,7 +77,7 @@ These are only tested:
 - That just the blocker is seen to tremble, or is lit if motion is reduced; that the wood is solid until it's seen to clear; that a replay's step ends before the next, and its slider doesn't glide; that no control covers another; and that the box and the report fit on ten sizes of phone on its side. test/seen.mjs measures these in Chromium, on the first box.
 - That the page draws, saves and replays the game that was played. bench.tests plays nine games beside a plain model, two of them with pins and walks.
 - That each bar's end shows its own forecast and gives it to a screen reader, what the two switches do to chalk, and the order of the list of places. test/seen.mjs measures that the marks are at least 11 px wide on a phone of 667 by 375, and clear of the lid.
-- That the drawer shows those letters and marks and gives them to a screen reader, that a tap on one pulls it, and what the switches, a reload, Start over and opening do to them (drawer.tests). test/seen.mjs measures that three are at least 11 px in size on five phones, and clear of the handle.
+- That the drawer shows its letters and marks and gives them to a screen reader, that a tap on one is an ordinary pull, and what the switches, a reload, Start over and opening do to them (drawer.tests). test/seen.mjs measures that three are at least 11 px in size on five phones, and clear of the handle.
 - A walk's pace, what ends it and what doesn't, and what's reported on arriving (walk.tests).
 - All else that the page draws and says, including the final figures, and that the ink leaves out nothing that was felt.
 - That damage to a saved shelf loses no entry that it didn't touch, and that the loss of one is reported. shelf.tests damages generated shelves. Damage that leaves a valid shelf isn't noticed, such as one digit for another, or a cut that joins two entries into one.
