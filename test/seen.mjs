@@ -2,32 +2,14 @@
 // Tests what a player sees. A step in a .tests file finishes every CSS animation, and can't read an
 // SVG's colors, so those tests can only tell that a class is set.
 import assert from "node:assert/strict";
-import { after, test } from "node:test";
-import { openSite } from "./chromium.mjs";
-
-const page = await openSite(process.env.SITE);
-const { press } = page;
-after(page.close);
-
-const bars = [..."ABCDEF123456"];
+import { test } from "node:test";
+import {
+  bars, contrast, controls, coveredControls, expectAll, middlesOf, offScreen, page, press, pushes,
+  showAt, showingOf,
+} from "./looking.mjs";
 
 // In the first box F holds the drawer, 3 holds F, and E holds 3.
 const refusals = [["Pull the drawer", "F"], ["Push bar F left", "3"], ["Push bar 3 down", "E"]];
-
-// Shows every animation as it is this many milliseconds after it began.
-const showAt = (time) =>
-  page.run((ms) => document.getAnimations().forEach((it) => (it.currentTime = ms)), time);
-
-// Where each of these is on the screen.
-const middlesOf = (selector) =>
-  page.run((all) => [...document.querySelectorAll(all)].map((element) => {
-    const { x, y, width, height } = element.getBoundingClientRect();
-    return { x: x + width / 2, y: y + height / 2 };
-  }), selector);
-
-const boundsOf = (selector) =>
-  page.run((all) => [...document.querySelectorAll(all)]
-    .map((it) => it.getBoundingClientRect().toJSON()), selector);
 
 // Turns the measures of layout.stet into places on the screen.
 const onScreen = (points) =>
@@ -40,9 +22,6 @@ const track = (bar) => (bars.indexOf(bar) % 6) * 74 - 185;
 const isLettered = (bar) => bars.indexOf(bar) < 6;
 const onBar = (bar, along, across = 0) =>
   isLettered(bar) ? [along, track(bar) + across] : [track(bar) + across, along];
-
-// From 0 for the same color, to 1 for black against white.
-const contrast = (a, b) => Math.max(...a.map((level, i) => Math.abs(level - b[i]))) / 255;
 
 // A line of colors across each bar, just where it comes out from under the lid.
 async function lookAtEnds() {
@@ -102,45 +81,6 @@ test("with reduced motion the blocker is lit instead, and no other bar is", asyn
     assert.deepEqual(changedBars(atRest, await lookAtEnds()), [blocker]);
   }
 });
-
-// One knock, and the ten steps that free the drawer.
-const pushes = [
-  "F left", "6 down", "1 up", "2 up", "E right", "1 up", "C right", "3 down", "3 down", "F left",
-  "F left",
-].map((push) => `Push bar ${push}`);
-
-const controls = ".pad, .front, .crossing, button, select, input";
-
-// Goes over the face of every control, and lists those where a press would land on something else.
-// A point that's off the screen can't be pressed, so it's left to `offScreen`.
-const coveredControls = () =>
-  page.run((all) => {
-    const faces = document.querySelectorAll(all);
-    return [...faces].flatMap((face) => {
-      const control = face.closest("[role=button]") ?? face;
-      if (control.ariaDisabled === "true") return [];
-      const { left, right, top, bottom } = face.getBoundingClientRect();
-
-      // The margin is for rounded corners.
-      for (let x = left + 4; x < right - 4; x += 4) {
-        for (let y = top + 4; y < bottom - 4; y += 4) {
-          const pressed = document.elementFromPoint(x, y);
-          if (!pressed || control.contains(pressed)) continue;
-          return [control.ariaLabel ?? control.outerHTML.slice(0, 80)];
-        }
-      }
-
-      return [];
-    });
-  }, controls);
-
-// Lists those of these that aren't wholly on the screen.
-const offScreen = (selector) =>
-  page.run((all) => [...document.querySelectorAll(all)].flatMap((element) => {
-    const { left, right, top, bottom } = element.getBoundingClientRect();
-    if (left >= 0 && top >= 0 && right <= innerWidth && bottom <= innerHeight) return [];
-    return [element.closest("[role=button]")?.ariaLabel ?? element.getAttribute("class")];
-  }), selector);
 
 test("a press lands on the control that's seen there, wherever the bars are", async () => {
   for (const size of [{ width: 1280, height: 800 }, { width: 390, height: 1600 }]) {
@@ -240,89 +180,6 @@ test("a desktop has a large box beside the report, and an upright phone has it a
       : title.bottom < box.top && box.bottom < report.top;
     assert.ok(isKept, `${width} by ${height}`);
   }
-});
-
-// How much of these parts shows at each point, from 0 to 1. It paints them black and then white,
-// and measures what gets through whatever lies over them.
-async function showingOf(selector, points, paints = ["fill"]) {
-  const paint = (color) =>
-    page.run((all, style) => {
-      for (const element of document.querySelectorAll(all)) Object.assign(element.style, style);
-    }, selector, Object.fromEntries(paints.map((it) => [it, color])));
-
-  await paint("black");
-  const dark = await page.colorsAt(points);
-  await paint("white");
-  const light = await page.colorsAt(points);
-  await paint("");
-  return dark.map((color, i) => contrast(color, light[i]));
-}
-
-const expectAll = (values, isRight) => assert.deepEqual(values.filter((it) => !isRight(it)), []);
-
-test("on a phone each chalk mark is large enough to read, and is clear of the lid", async () => {
-  for (const [width, height, least] of [[360, 740, 13], [667, 375, 11]]) {
-    await page.visit({ width, height });
-    for (const push of pushes) {
-      await press(push);
-      await showAt(2000);
-      const patches = await boundsOf(".box .chalk rect");
-      assert.ok(patches.length >= bars.length);
-      expectAll(patches, (patch) => patch.width >= least && patch.height >= least);
-
-      const edges = patches.flatMap(({ x, y, width: side }) =>
-        [[0.15, 0.5], [0.85, 0.5], [0.5, 0.15], [0.5, 0.85]]
-          .map(([across, down]) => ({ x: x + across * side, y: y + down * side })));
-      expectAll(await showingOf(".chalk *", edges, ["fill", "stroke"]), (share) => share > 0.3);
-    }
-  }
-});
-
-async function findThreeLatches(size) {
-  await page.visit({ ...size, query: "?box=master-16" });
-  for (const run of [[], ["2 up", "2 up", "D right", "D right"], ["C left", "C left"]]) {
-    for (const push of run) await press(`Push bar ${push}`);
-    await press("Pull the drawer");
-  }
-
-  await showAt(2000);
-}
-
-test("on a phone the drawer's three letters can be read in order, clear of the handle", async () => {
-  const phones = [[320, 640, 13], [360, 740, 15], [568, 320, 13], [667, 280, 11], [844, 390, 16]];
-  for (const [width, height, least] of phones) {
-    await findThreeLatches({ width, height });
-    const [front] = await boundsOf(".stringing");
-    const handle = await boundsOf(".front > path, .front > circle");
-    const [letters, marks] = [await boundsOf(".front text"), await boundsOf(".front .chalk")];
-    const sizes = await page.run(() => [...document.querySelectorAll(".front text")]
-      .map((it) => parseFloat(getComputedStyle(it).fontSize) * it.getScreenCTM().a));
-    assert.equal(letters.length, 3);
-    expectAll([...sizes, ...marks.map((mark) => mark.width)], (size) => size >= least);
-
-    // Each begins after the one before it has ended.
-    const row = letters.flatMap((letter, i) => [letter, marks[i]]);
-    assert.ok(row.every((it, i) => it.left >= (row[i - 1]?.right ?? front.left)));
-    expectAll(await boundsOf(".slate"), (slate) =>
-      slate.top > front.top && slate.bottom < front.bottom && slate.right < front.right
-        && handle.every((part) => slate.right < part.left || part.right < slate.left));
-
-    const points = await middlesOf(".front text, .front .chalk");
-    expectAll(await showingOf(".latch-chalk *", points, ["fill", "stroke"]), (share) => share > 0.7);
-    assert.deepEqual([...await offScreen(".latch-chalk"), ...await coveredControls()], []);
-  }
-});
-
-test("a screen reader gets the drawer's chalk with the drawer, unless it's turned off", async () => {
-  await findThreeLatches();
-  assert.equal(await page.descriptionOf("Pull the drawer"), "Bar C sure, Bar D sure, Bar F stopped");
-  await press("Push bar C right");
-  assert.equal(await page.descriptionOf("Pull the drawer"), "Bar C stopped, Bar D sure, Bar F stopped");
-  await page.run(() => {
-    [...document.querySelectorAll("label")].find((it) => /Chalk the bars/.test(it.textContent)).click();
-    return drawn();
-  });
-  assert.equal(await page.descriptionOf("Pull the drawer"), "");
 });
 
 // A point on each bar that's under the lid, beyond its crossings and their notches.
