@@ -31,7 +31,7 @@ It's written in Stet, whose pages are experimental. It has only been tried in Ch
 
 ## The rules that it keeps
 
-These are proved, for every box and every run of pushes.
+These are proved, for every box and every run of pushes, within the limits that follow the table.
 
 | Rule | In site/src |
 |-|-|
@@ -41,35 +41,40 @@ These are proved, for every box and every run of pushes.
 | Every box starts locked, and no way in is shorter than the maker's. | maker.stet |
 | Every move can be reversed, so no run of them can jam the box. Opening the drawer ends the attempt. | lock.stet, attempt.stet |
 | A bar is chosen to tremble exactly when something blocks a push or a pull, and it's a true blocker. If several are, it's one of them. | lock.stet, attempt.stet |
-| The advice after a knock suggests moving the trembler if some run of pushes from the start moves it, and otherwise says that it never moves. | puzzle.stet, words.stet |
+| When a bar stops a push, the advice suggests moving that bar if it can ever move, and otherwise says that it never does. | puzzle.stet, words.stet |
 | A pull opens the drawer exactly when every latch is released. | attempt.stet |
 | The history has every push and pull, in order, with its true outcome. A refusal that's repeated at once is entered once. | attempt.stet |
-| A replay's scenes go by whole steps, from the start to where the bars are. A blocked deed in it has a trembler, which is a true blocker. | scene.stet |
+| A replay goes by whole steps, from the start to where the bars are. Each blocked push or pull in it has a true blocker to tremble. | scene.stet |
 | Step back's move always slides, and undoes the latest step that hasn't been undone. It only runs out at the start. | attempt.stet |
 | The search behind a hint finds a way that frees the drawer, and no way is shorter. | solver.stet |
-| An attempt, its pencil marks and its pins come back the same from what's saved of them, and a shelf that has work on it reads back the same from its JSON, and isn't called damaged. | attempt.stet, shelf.stet |
-| Putting a box on the shelf changes no other, and drops one only if it has 40 others: the oldest untouched, or else the oldest opened, or else the oldest. So a half-solved box never goes while an untouched or opened one could. A box is untouched exactly when nothing is saved of it but its name. Looking a box up gives its saved work, if there is any. | shelf.stet |
-| Start over needs a yes in a dialog. The shelf is saved in just one place, and only after a call to read it again. | app.stet |
+| An attempt, its pencil marks and its pins come back just as they were saved. So does a shelf that has a box on it, and it isn't called damaged. | attempt.stet, shelf.stet |
+| Putting a box on the shelf changes no other, and looking one up gives its saved work. | shelf.stet |
+| The shelf drops a box only to add a 41st. Of the 40 that were there, it drops the oldest untouched one, or else the oldest opened one, or else the oldest. So a half-solved box goes only if none of the 40 is untouched or opened, though the new box may be untouched. | shelf.stet |
+| A box counts as untouched exactly when nothing is saved of it but its name. | shelf.stet |
+| Start over needs a yes in a dialog. | app.stet |
+| A push, or anything else that saves the shelf, has first asked for it to be read again. | app.stet |
 | Resuming a box as the page loads saves nothing, and nor does news from another tab. | app.stet |
-| Each square that's worked out as felt is true of the real lock. | attempt.stet |
+| Each square that's worked out to be a notch or wood, for the ink, really is one. | attempt.stet |
 | A touch of the pencil changes its own square, and no other. | sketch.stet |
-| The score counts every guess at a crossing that has a tooth, and no other. Given true ink, a square is crossed out exactly when its crossing has a tooth and the mark on top is false. | sketch.stet |
-| A forecast is the first of the five that fits, and only a push past the last stop has none. What it takes as felt is just the squares that the bars have stood at and the knocks. With those, a sure push always slides and a stopped one always knocks. | knowledge.stet |
-| The drawer's letters are just the bars that have trembled at a pull, in alphabetical order. With ink on, a bar that's marked stopped is holding the drawer, one that's marked sure isn't, and one is untried only at an end, when no pull has shown it holding at either end. | knowledge.stet |
-| Every push and pull that reaches the bench is put to the box, whatever is chalked. | bench.stet |
-| The way to a place is made of sure pushes, no such way is shorter, and one is found if there is any. A walk's next push begins that way, and always slides. | ways.stet, solver.stet |
-| Forecasts and ways give nothing away. A forecast, on a bar or on the drawer, is fixed by the start, the history and the pencil, and two attempts with the same start and history get the same ways, whatever their locks. | knowledge.stet, ways.stet |
-| No push or pull puts a place out of reach of sure pushes. | ways.stet |
-| A new pin keeps where the bars stand, under the lowest free name. It's refused exactly at the start, at a pin, with five in use, or once the drawer is open. Adding or removing one changes no other, and the check as a box is loaded drops just those that are out of reach. | pins.stet |
-| Every push and pull that the box answers is passed on to be sounded. Each outcome has some tones, and a trembler's note is among them. | bench.stet, sound.stet |
+| The score counts every guess at a crossing that has a tooth, and no other. The wrong ones among them that ink hasn't covered are crossed out, and nothing else is. | sketch.stet |
+| The chalk on a bar's end is the first of the five forecasts that fits, and only a push past the last stop has none. A sure push always slides, and a stopped one always knocks. | knowledge.stet |
+| The drawer's letters are just the bars that have trembled at a pull, in alphabetical order. | knowledge.stet |
+| With ink on, a letter that's marked stopped is holding the drawer, and one that's marked sure isn't. One is untried only if its bar is at an end, and has trembled at pulls only from its middle stop. | knowledge.stet |
+| Once the page has taken a tap, a drag or a key as a push or a pull, it's tried on the box, whatever is chalked. | bench.stet |
+| The way to Start or a pin is made of sure pushes, no such way is shorter, and one is found if there is any. A walk's next push begins that way, and always slides. | ways.stet, solver.stet |
+| Chalk, distances and walks give nothing away. They go by what you've felt and pencilled, and never by the rest of the lock. | knowledge.stet, ways.stet |
+| No push or pull puts Start or a pin out of reach of sure pushes. | ways.stet |
+| A new pin keeps where the bars stand, under the lowest free name. It's refused in just four cases: at the start, at a pin, with five in use, and once the drawer is open. | pins.stet |
+| Adding or removing a pin changes no other. Of the saved pins that can be read, loading drops just those that sure pushes can't reach. | pins.stet |
+| While the box is shut, every push and pull has a sound to play, and a blocked one's includes the trembler's note. | bench.stet, sound.stet |
 | In the drawings' measures, a tooth lies over the square that the rules say it's in. | layout.stet |
 
 Where the proofs stop:
 
-- Apart from app.stet's and bench.stet's, they're about values. None says that the page passes the right ones to the rules, or draws their answers. Those in app.stet and bench.stet rely on Stet's experimental model of a page.
-- That reading the shelf again brings in another tab's work is only tested. So is that no view saves as it appears, and that nothing but Start over blanks a box.
-- They cover calls that return. None says that making a box, or a search, ends without a panic.
-- What it means for a tooth to have room, for a square to be a notch or wood, or for a latch to be released, is defined in lock.stet. The claims and the code share those definitions, which are tested by example.
+- The proofs cover the rules' answers, and not what's on the screen. It's only tested that the page passes on each tap and key, gives the rules the right box, history and switches, and shows what they answer. The proofs in app.stet and bench.stet also rely on Stet's experimental model of a page.
+- That a save keeps another tab's work is only tested. The proof would accept an old reading of the shelf, such as one from the start of a walk. It's also only tested that no part of the page saves as it appears, and that nothing but Start over blanks a box.
+- No proof says that making a box, or a search, finishes without an error.
+- The proofs and the code share some definitions, so a mistake in one of those could get past both. They include when a tooth has room, when a square is a notch or wood, and when a latch is released (lock.stet), which square a tooth is in (bars.stet), and which knocks the chalk goes by (`Outcome.knock` in attempt.stet). These are only tested.
 
 These are only tested:
 
@@ -80,7 +85,7 @@ These are only tested:
 - That the drawer shows its letters and marks and gives them to a screen reader, that a tap on one is an ordinary pull, and what the switches, a reload, Start over and opening do to them (drawer.tests). test/chalk.mjs measures that three are at least 11 px in size on five phones, and clear of the handle.
 - A walk's pace, what ends it and what doesn't, and what's reported on arriving (walk.tests).
 - All else that the page draws and says, including the final figures, and that the ink leaves out nothing that was felt.
-- That damage to a saved shelf loses no entry that it didn't touch, and that the loss of one is reported. shelf.tests damages generated shelves. Damage that leaves a valid shelf isn't noticed, such as one digit for another, or a cut that joins two entries into one.
+- That damage to a saved shelf loses no entry that it didn't touch, and that the loss of one is reported. shelf.tests damages generated shelves. Damage that leaves a valid shelf isn't noticed, such as one digit for another, a cut that joins two entries into one, or a misspelled field name, which can blank that box's game.
 - When each notice comes and goes, and which box the workshop names.
 - That a replay only steps on from a scene that has been drawn.
 - Taps and drags (test/gestures.mjs), the keys, the order of the pencil's marks, links, the browser's storage, and two tabs at once.
