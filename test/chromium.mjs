@@ -128,10 +128,17 @@ export async function openSite(folder) {
     }, label);
 
   // `type` is "Pressed", "Moved" or "Released". `held` is the buttons that are down afterward, with
-  // 1 for the left and 4 for the middle.
-  const mouse = (type, { x, y }, button, held) =>
+  // 1 for the left and 4 for the middle. The page is told that it happened at `time`.
+  const mouse = (type, { x, y }, button, held, time = Date.now()) =>
     tell("Input.dispatchMouseEvent", {
       type: `mouse${type}`, x, y, button, buttons: held, clickCount: type === "Moved" ? 0 : 1,
+      timestamp: time / 1000,
+    });
+
+  // `type` is "Start", "Move" or "End".
+  const finger = (type, { x, y }, time = Date.now()) =>
+    tell("Input.dispatchTouchEvent", {
+      type: `touch${type}`, touchPoints: type === "End" ? [] : [{ x, y }], timestamp: time / 1000,
     });
 
   const goTo = (url) =>
@@ -140,12 +147,13 @@ export async function openSite(folder) {
   // Loads the page as on a first visit, unless fewer kinds of storage are `lost`.
   async function visit({
     width = 1280, height = 800, motion = "no-preference", lost = "local_storage,indexeddb",
-    query = "",
+    query = "", hasTouch = false,
   } = {}) {
     await goTo("about:blank");
     await tell("Emulation.setDeviceMetricsOverride", {
-      width, height, deviceScaleFactor: 1, mobile: false,
+      width, height, deviceScaleFactor: 1, mobile: hasTouch,
     });
+    await tell("Emulation.setTouchEmulationEnabled", { enabled: hasTouch });
     if (lost) await tell("Storage.clearDataForOrigin", { origin, storageTypes: lost });
     await tell("Emulation.setEmulatedMedia", {
       features: [{ name: "prefers-reduced-motion", value: motion }],
@@ -179,5 +187,5 @@ export async function openSite(folder) {
     await rm(profile, { recursive: true, force: true, maxRetries: 10 });
   }
 
-  return { visit, run, runUntil, press, mouse, colorsAt, descriptionOf, close };
+  return { visit, run, runUntil, press, mouse, finger, colorsAt, descriptionOf, close };
 }

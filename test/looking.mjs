@@ -1,4 +1,4 @@
-// Opens the built site, and measures what's on the screen, for seen.mjs and chalk.mjs.
+// Opens the built site, and measures what's on the screen, for the scripts beside it.
 import assert from "node:assert/strict";
 import { after } from "node:test";
 import { openSite } from "./chromium.mjs";
@@ -19,6 +19,9 @@ export const middlesOf = (selector) =>
     const { x, y, width, height } = element.getBoundingClientRect();
     return { x: x + width / 2, y: y + height / 2 };
   }), selector);
+
+export const textOf = (selector) =>
+  page.run((it) => document.querySelector(it)?.textContent, selector);
 
 export const boundsOf = (selector) =>
   page.run((all) => [...document.querySelectorAll(all)]
