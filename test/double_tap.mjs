@@ -4,7 +4,7 @@
 import assert from "node:assert/strict";
 import { test } from "node:test";
 import { setTimeout as sleep } from "node:timers/promises";
-import { page, press, pushes, showAt, textOf } from "./looking.mjs";
+import { controls, page, press, pushes, showAt, textOf } from "./looking.mjs";
 
 const hands = {
   finger: {
@@ -29,14 +29,19 @@ async function tap(hand, at, time = Date.now()) {
 const doubleTap = async (hand, at) => tap(hand, at, await tap(hand, at) + 160);
 
 // This runs in the page. A row of the shelf goes by its box's name.
-function findButtons() {
+function addHelpers() {
+  window.middleOf = (element) => {
+    element.scrollIntoView({ block: "nearest" });
+    const { x, y, width, height } = element.getBoundingClientRect();
+    return { x: x + width / 2, y: y + height / 2 };
+  };
   window.button = (name) => [...document.querySelectorAll("button, [role=button]")].findLast((it) =>
     (it.ariaLabel ?? (it.querySelector("span") ?? it).textContent) === name);
 }
 
 async function visit(options) {
   await page.visit({ motion: "reduce", ...options });
-  await page.run(findButtons);
+  await page.run(addHelpers);
 }
 
 // As a key or a screen reader would.
@@ -50,12 +55,7 @@ async function choose(...names) {
   }
 }
 
-const middleOf = (name) =>
-  page.run((it) => {
-    button(it).scrollIntoView({ block: "nearest" });
-    const { x, y, width, height } = button(it).getBoundingClientRect();
-    return { x: x + width / 2, y: y + height / 2 };
-  }, name);
+const middleOf = (name) => page.run((it) => middleOf(button(it)), name);
 
 test("a double tap on a row of the shelf leaves a free drawer shut, for a later tap", async () => {
   const phone = { width: 390, height: 664, hasTouch: true };
@@ -81,4 +81,83 @@ test("a double tap on Start over begins the new attempt with no knock", async ()
   await doubleTap(hands.finger, await middleOf("Start over"));
   assert.equal(await textOf(".tally"), "0 steps · 0 knocks");
   assert.equal(await textOf(".latch-chalk"), undefined);
+});
+
+// All that a tap could change.
+const state = () =>
+  page.run(() => JSON.stringify([
+    document.body.textContent, { ...localStorage }, document.activeElement.cloneNode().outerHTML,
+    [...document.querySelectorAll("input, select")].map((it) => [it.value, it.checked]),
+  ]));
+
+// The second tap is a little off, as a hand's is.
+async function secondTapActs(hand, at) {
+  const time = await tap(hand, at);
+  await showAt(2000);
+  const afterOne = await state();
+  await tap(hand, { x: at.x + 3, y: at.y - 3 }, time + 160);
+  return afterOne !== await state();
+}
+
+const closeDialogs = async () => {
+  if (await textOf("dialog.confirm")) await choose("Cancel");
+  if (await textOf("dialog")) await choose(await textOf(".cutaways") ? "Back to the box" : "Close");
+};
+
+// The presses that lead to each control that opens or closes a dialog, and then that control.
+const routes = [
+  ["How it works"], ["How it works", "Back to the box"], ["Another box"],
+  ...["Close", "Apprentice box No. 1", "New journeyman box", "Start this box over"]
+    .map((control) => ["Another box", control]),
+  ...["Cancel", "Start over"].map((control) => ["Another box", "Start this box over", control]),
+];
+
+test("a second tap adds nothing to one that opens or closes a dialog, on any screen", async () => {
+  const wrong = [];
+  for (const [width, height, hand] of [
+    [390, 664, "finger"], [390, 844, "finger"], [844, 390, "finger"], [1280, 800, "mouse"],
+  ]) {
+    await visit({ width, height, hasTouch: hand === "finger" });
+    for (const route of routes) {
+      await choose(...route.slice(0, -1));
+      if (await secondTapActs(hands[hand], await middleOf(route.at(-1)))) {
+        wrong.push(`${width} by ${height}: ${route.at(-1)}`);
+      }
+
+      await closeDialogs();
+      await sleep(250);
+    }
+  }
+
+  assert.deepEqual(wrong, []);
+});
+
+// A tap outside a dialog closes it, so that can stand for a button that lies over anything.
+test("a second tap reaches no kind of control behind a dialog, shut or open", async () => {
+  const wrong = [];
+  for (const hand of Object.keys(hands)) {
+    await visit({ hasTouch: hand === "finger" });
+    for (const push of pushes.slice(1)) await press(push);
+    for (const isOpen of [false, true]) {
+      if (isOpen) await press("Pull the drawer");
+      const count = await page.run((all) => {
+        const kindOf = (it) => `${it.tagName} ${it.type} ${it.classList[0]}`;
+        window.samples = [...new Map([...document.querySelectorAll(all)]
+          .filter((it) => !it.disabled).map((it) => [kindOf(it), it])).values()];
+        return samples.length;
+      }, controls);
+
+      for (let i = 0; i < count; i++) {
+        await choose("How it works");
+        const [at, name] = await page.run((it) => {
+          document.querySelector("dialog").style.translate = "-200vw";
+          return [middleOf(samples[it]), samples[it].outerHTML.slice(0, 60)];
+        }, i);
+        if (await secondTapActs(hands[hand], at) || await textOf("dialog")) wrong.push(`${hand}: ${name}`);
+        await closeDialogs();
+      }
+    }
+  }
+
+  assert.deepEqual(wrong, []);
 });
