@@ -22,6 +22,7 @@ It's written in Stet, whose pages are experimental. It has only been tried in Ch
 - **Choose Start or a pin** to walk there by a shortest run of sure pushes. The first step comes at once, and then four a second, each an ordinary push. A push, a pull, Step back, a hint, another walk, Start over, a change of box, a reload or another tab's move in this box ends the walk. Nothing else does, so it goes on if you pencil, pin, or choose the place that it's passing. If you remove the pin that it's heading for, it still goes there, but the report doesn't name the pin.
 - **Step back** reverses a step, and counts as one. **Hint** gives the next move of a shortest way in.
 - **Another box** makes a new one, about 10, 20 or 34 steps deep. A first visit starts with Apprentice box No. 1. The browser keeps 40 boxes on a shelf, as you left them, and the page's address names the box, so a friend can try the same one. A linked box is kept once you play it or press Another box.
+- **A double tap or double click** that opens or closes a dialog does just what one does. After a tap has opened or closed one, a press is ignored if it begins less than 0.4 seconds after that tap ended, and less than 50 px from it. Any other press acts as usual, and keys never wait.
 - **A full shelf** makes room by dropping its oldest untouched box, or else its oldest opened one, or else the oldest of all, and never the box that's being put there. Oldest means touched longest ago. A box with a push, a pull, a pencil mark or a hint isn't untouched. The workshop names the box that a new one would replace. A linked box takes its place by the same rule, but with no such warning.
 - **If the saved shelf is damaged,** every entry that can be read is kept, in order, and a notice says that some work couldn't be. **A link that names no box** gives your latest one, or the first, and a notice too. Each notice stays until the next push, pull or change of box.
 - **Two tabs** share the shelf. If both are played at the same instant, a move can be lost.
@@ -88,6 +89,7 @@ These are only tested:
 - That damage to a saved shelf loses no entry that it didn't touch, and that the loss of one is reported. shelf.tests damages generated shelves. Damage that leaves a valid shelf isn't noticed, such as one digit for another, a cut that joins two entries into one, or a misspelled field name, which can blank that box's game.
 - When each notice comes and goes, and which box the workshop names.
 - That a replay only steps on from a scene that has been drawn.
+- That the second half of a double tap reaches nothing, in a dialog or behind one (test/double_tap.mjs).
 - Taps and drags (test/gestures.mjs), the keys, the order of the pencil's marks, links, the browser's storage, and two tabs at once.
 - That an outcome's tones reach the speaker while sound is on, that none starts while it's off, and that the game plays and saves the same whichever call of the browser's Web Audio fails (test/sound.mjs).
 - That a game outlasts a browser that's killed. test/crash.mjs takes away the storage that such a browser loses.
@@ -102,7 +104,7 @@ The tests hear which notes are played, but not how loud they are or how they sou
 |-|-|
 | Rules, with no vars or views | bars, lock, puzzle, solver, maker, attempt, sketch, knowledge, ways, pins, shelf, grip, layout, scene, words |
 | Only for proofs and tests | solver_proof, inspection |
-| State | bench, replay, preferences, commands, sound |
+| State | bench, replay, preferences, commands, double_tap, sound |
 | The box | box_view, bar_view, bar_end, chalk, drawer, lid, mechanism, keepsake, materials, shapes |
 | The rest of the page | app, masthead, report, notices, places, sheet, tracing, close_up, letter, replay_controls, workshop, help |
 

@@ -83,6 +83,24 @@ test("a double tap on Start over begins the new attempt with no knock", async ()
   assert.equal(await textOf(".latch-chalk"), undefined);
 });
 
+test("a key, a tap elsewhere and a double tap that's all on the box never wait", async () => {
+  await visit({ width: 390, height: 664, hasTouch: true });
+  const [bar, otherBar] = [await middleOf("Push bar 6 down"), await middleOf("Push bar 1 up")];
+  await choose("Another box");
+  const time = await tap(hands.finger, await middleOf("Close"));
+  await tap(hands.finger, bar, time + 160);
+  await doubleTap(hands.finger, otherBar);
+  assert.equal(await textOf(".tally"), "3 steps · 0 knocks");
+
+  await choose("Another box");
+  await doubleTap(hands.finger, await middleOf("Close"));
+  await choose("Step back");
+  await page.run(() => document.querySelector("main")
+    .dispatchEvent(new KeyboardEvent("keydown", { key: "p", bubbles: true })));
+  await page.run(() => drawn());
+  assert.equal(await textOf(".tally"), "4 steps · 1 knock");
+});
+
 // All that a tap could change.
 const state = () =>
   page.run(() => JSON.stringify([

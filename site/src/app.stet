@@ -4,6 +4,7 @@ import ./bench
 import ./box_view { BoxView }
 import ./chalk { ChalkKey }
 import ./commands
+import ./double_tap
 import ./letter { Letter }
 import ./masthead { Masthead }
 import ./notices { Notices }
