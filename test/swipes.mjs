@@ -53,3 +53,87 @@ test("a swipe up from the drawer scrolls, and a tap or a tug pulls it once", asy
   await stroke(drawer, [0, -200]);
   assert.equal(await textOf(".tally"), "10 steps · 2 knocks");
 });
+
+// A refusal that's repeated isn't tallied, so this goes by ear. A held drawer rings eight tones.
+async function listenForPulls() {
+  await page.run(() => {
+    const { start } = AudioScheduledSourceNode.prototype;
+    window.tones = [];
+    AudioScheduledSourceNode.prototype.start = function (time) {
+      tones.push(this);
+      return start.call(this, time);
+    };
+  });
+  return () => page.run(() => tones.splice(0).length / 8);
+}
+
+// Each has its offsets, how many pulls it asks for, and whether it scrolls.
+const strokes = {
+  "a tap": [[], 1, false],
+  "a tap that slips up": [[[0, -7]], 1, false],
+  "a tap that slips down and aside": [[[7, 7]], 1, false],
+  "a short tug": [[[0, 18]], 1, false],
+  "a long, slanting tug": [[[-40, 90]], 1, false],
+  "a tug that's eased off and made again": [[[0, 50], [0, 0], [0, 50]], 1, false],
+  "a short swipe up": [[[0, -40]], 0, true],
+  "a slanting swipe up": [[[50, -120]], 0, true],
+  "a swipe that's more across than up": [[[-70, -50]], 0, true],
+  "a swipe up after a dip": [[[0, 8], [0, -120]], 0, true],
+  "a swipe up and back past its start": [[[0, -100], [0, 60]], 0, false],
+  "a swipe across": [[[70, 0]], 0, false],
+};
+
+// A browser that has no `pan-down` leaves every stroke on the box to the page.
+for (const [browser, touchAction] of [["this browser", ""], ["one with no pan-down", "none"]]) {
+  test(`in ${browser}, a finger on the drawer does just what it asks for`, async () => {
+    await page.visit(phone);
+    await page.run((it) => (document.querySelector(".box").style.touchAction = it), touchAction);
+    await press("Pull the drawer");
+    const pulls = await listenForPulls(), wrong = [];
+    for (const part of [".handle", ".latch-chalk"]) {
+      const [start] = await middlesOf(part);
+      for (const [name, [offsets, ...expected]] of Object.entries(strokes)) {
+        await stroke(start, ...offsets);
+        const found = [await pulls(), await scrollBack() > 15];
+        if (`${found}` !== `${expected}`) wrong.push(`${name} from ${part}: ${found}`);
+      }
+    }
+
+    assert.deepEqual(wrong, []);
+  });
+}
+
+test("a long press pulls once, but a finger that stops a flung page doesn't", async () => {
+  await page.visit({ ...phone, width: 844, height: 390 });
+  const [[lid], [drawer]] = [await middlesOf(".scroll-patch"), await middlesOf(".stringing")];
+  const pulls = await listenForPulls();
+  await page.finger("Start", drawer);
+  await sleep(1200);
+  await page.finger("End", drawer);
+  await page.run(() => drawn());
+  assert.equal(await pulls(), 1);
+
+  // The box stays put on a phone on its side. The page is made long, so that it can't stop itself.
+  await page.run(() => (document.querySelector(".desk").style.height = "20000px"));
+  const time = Date.now();
+  await page.finger("Start", lid, time);
+  for (let step = 1; step <= 6; step++) {
+    await page.finger("Move", { x: lid.x, y: lid.y - 28 * step }, time + 8 * step);
+  }
+
+  await page.finger("End", lid, time + 50);
+  await page.run(async () => {
+    for (let frame = 0; frame < 120 && scrollY < 300; frame++) await drawn();
+  });
+  await stroke(drawer);
+  assert.deepEqual([await pulls(), await scrollBack() >= 300], [0, true]);
+
+  await stroke(drawer);
+  assert.equal(await pulls(), 1);
+});
+
+test("a finger that drags a bar up never scrolls the page", async () => {
+  await page.visit(phone);
+  await stroke((await middlesOf("#bar-6-back .pad"))[0], [0, -120]);
+  assert.deepEqual([await textOf(".tally"), await scrollBack()], ["2 steps · 0 knocks", 0]);
+});
