@@ -12,7 +12,8 @@ It's written in Stet, whose pages are experimental. It has only been tried in Ch
 
 ## How to play
 
-- **Pull the drawer.** A bar that's holding it trembles.
+- **Pull the drawer.** A bar that's holding it trembles. A mouse pulls as it's pressed. A finger or a pen pulls once, when it has gone 22 px down, or else as it lifts, unless it's 22 px or more to one side by then.
+- **Swipe up from the drawer** to scroll, as from the lid. A finger that has gone more than 12 px up never pulls, wherever it goes next. One that comes down on a page that's still moving neither pulls nor pushes.
 - **Tap a bar's end** to push it one step, or **drag it** until a tooth stops it. Each bar has three stops. With a keyboard, type the bar's letter or number, and use the arrows.
 - **Some bars may never move.** When one of those stops a push, the advice says so.
 - **Use the tracing sheet.** Choose a crossing, and pencil notches or wood in its close-up. What your pushes have shown for certain is inked in for you, unless you turn that off. The sheet slides with the bars, and can be laid on the lid.
@@ -90,6 +91,7 @@ These are only tested:
 - When each notice comes and goes, and which box the workshop names.
 - That a replay only steps on from a scene that has been drawn.
 - That the second half of a double tap reaches nothing, in a dialog or behind one (test/double_tap.mjs).
+- That a finger on the drawer either pulls once or scrolls, and that one that stops a moving page does nothing to the box (test/swipes.mjs).
 - Taps and drags (test/gestures.mjs), the keys, the order of the pencil's marks, links, the browser's storage, and two tabs at once.
 - That an outcome's tones reach the speaker while sound is on, that none starts while it's off, and that the game plays and saves the same whichever call of the browser's Web Audio fails (test/sound.mjs).
 - That a game outlasts a browser that's killed. test/crash.mjs takes away the storage that such a browser loses.
@@ -102,9 +104,9 @@ The tests hear which notes are played, but not how loud they are or how they sou
 
 | Part | Files in site/src |
 |-|-|
-| Rules, with no vars or views | bars, lock, puzzle, solver, maker, attempt, sketch, knowledge, ways, pins, shelf, grip, layout, scene, words |
+| Rules, with no vars or views | bars, lock, puzzle, solver, maker, attempt, sketch, knowledge, ways, pins, shelf, grip, tug, layout, scene, words |
 | Only for proofs and tests | solver_proof, inspection |
-| State | bench, replay, preferences, commands, double_tap, sound |
+| State | bench, replay, preferences, commands, double_tap, fling, sound |
 | The box | box_view, bar_view, bar_end, chalk, drawer, lid, mechanism, keepsake, materials, shapes |
 | The rest of the page | app, masthead, report, notices, places, sheet, tracing, close_up, letter, replay_controls, workshop, help |
 

@@ -103,33 +103,47 @@ for (const [browser, touchAction] of [["this browser", ""], ["one with no pan-do
   });
 }
 
-test("a long press pulls once, but a finger that stops a flung page doesn't", async () => {
-  await page.visit({ ...phone, width: 844, height: 390 });
-  const [[lid], [drawer]] = [await middlesOf(".scroll-patch"), await middlesOf(".stringing")];
+test("a long press pulls once", async () => {
+  await page.visit(phone);
+  const [drawer] = await middlesOf(".stringing");
   const pulls = await listenForPulls();
   await page.finger("Start", drawer);
   await sleep(1200);
   await page.finger("End", drawer);
   await page.run(() => drawn());
   assert.equal(await pulls(), 1);
+});
 
-  // The box stays put on a phone on its side. The page is made long, so that it can't stop itself.
-  await page.run(() => (document.querySelector(".desk").style.height = "20000px"));
+async function fling(from) {
   const time = Date.now();
-  await page.finger("Start", lid, time);
+  await page.finger("Start", from, time);
   for (let step = 1; step <= 6; step++) {
-    await page.finger("Move", { x: lid.x, y: lid.y - 28 * step }, time + 8 * step);
+    await page.finger("Move", { x: from.x, y: from.y - 28 * step }, time + 8 * step);
   }
 
-  await page.finger("End", lid, time + 50);
+  await page.finger("End", from, time + 50);
   await page.run(async () => {
     for (let frame = 0; frame < 120 && scrollY < 300; frame++) await drawn();
   });
-  await stroke(drawer);
-  assert.deepEqual([await pulls(), await scrollBack() >= 300], [0, true]);
+}
 
-  await stroke(drawer);
-  assert.equal(await pulls(), 1);
+// The box stays put on a phone on its side. The page is made long, so that it can't stop itself.
+test("a finger that comes down on a flung page doesn't push or pull, and the next does", async () => {
+  for (const [part, offsets, tally] of [
+    [".stringing", [], "0 steps · 1 knock"],
+    [".stringing", [[0, 25]], "0 steps · 1 knock"],
+    ["#bar-6-back .pad", [], "1 step · 0 knocks"],
+    ["#bar-6-back .pad", [[0, -120]], "2 steps · 0 knocks"],
+  ]) {
+    await page.visit({ ...phone, width: 844, height: 390 });
+    await page.run(() => (document.querySelector(".desk").style.height = "20000px"));
+    const [[drawer], [start]] = [await middlesOf(".stringing"), await middlesOf(part)];
+    await fling(drawer);
+    await stroke(start, ...offsets);
+    assert.deepEqual([await textOf(".tally"), await scrollBack() > 250], ["0 steps · 0 knocks", true]);
+    await stroke(start, ...offsets);
+    assert.equal(await textOf(".tally"), tally);
+  }
 });
 
 test("a finger that drags a bar up never scrolls the page", async () => {

@@ -1,4 +1,5 @@
-.bar-end { cursor: grab; outline: none }
+/* A finger here drags the bar, and never scrolls. touch-action isn't heeded on an inline element. */
+.bar-end { display: block; touch-action: none; cursor: grab; outline: none }
 .bar-end:active { cursor: grabbing }
 .bar-end[aria-disabled=true] { opacity: 1; pointer-events: none }
 .bar-end text { font-size: 23px; font-weight: 700; text-anchor: middle; fill: var(--label, #351a0b) }

@@ -3,6 +3,7 @@ import browser
 import ./bars { Bar, Move, Way, is_lettered }
 import ./bench
 import ./chalk { Chalk }
+import ./fling
 import ./grip { Grip }
 import ./layout { bar_reach }
 import ./shapes { At }
@@ -54,6 +55,7 @@ pub view BarEnd(move: Move) {
 
   fn take_hold(event: PointerEvent) {
     @dragged_until = none
+    if event.touch and fling.is_under_way { return }
     if event.button == 0 { @grip = Grip(move, event.id, event.client_x, event.client_y) }
   }
 

@@ -5,13 +5,15 @@
   display: block;
   width: 100%;
   overflow: visible;
+  /* A finger that goes up scrolls the page, where the browser can tell that from a tug downward. */
   touch-action: none;
+  touch-action: pan-down;
   user-select: none;
   -webkit-user-select: none;
   -webkit-tap-highlight-color: transparent;
 }
 
-/* A finger on the drawing drags a bar. This lies over the lid, so a finger there still scrolls. */
+/* This lies over the lid, so a finger there scrolls either way. */
 .scroll-patch { position: absolute; inset: 14% 16% 24% }
 
 /* The box draws back to make room for its drawer. */

@@ -1,11 +1,14 @@
 // The front of the case, and the drawer in it.
+import browser
 import ./bars { Bar }
 import ./bench
 import ./chalk { Chalk }
+import ./fling
 import ./keepsake { KeepsakeView }
 import ./knowledge { Forecast }
 import ./layout { case_reach, grid_reach }
 import ./scene { Scene }
+import ./tug { Tug }
 
 pub view Drawer(scene: Scene) {
   <g transform="translate(0 {case_reach})">
@@ -31,10 +34,35 @@ pub view Drawer(scene: Scene) {
   </g>
 }
 
-// The pull comes as soon as the handle is gripped, since a tug never ends in a click. A click with
-// no count had no grip before it, and comes from something like a screen reader.
+// A mouse pulls as soon as it grips the handle, but a finger or a pen may have come to scroll. A
+// click with no count had no grip before it, and comes from something like a screen reader.
 view Front() {
+  var tug: Tug? = none
+
   live chalked = bench.chalk_on_drawer.map(((bar, mark)) => "Bar {bars.name(bar)} {mark.name}")
+
+  fn take_hold(event: PointerEvent) {
+    if event.button != 0 { return }
+    if event.touch or event.pen {
+      @tug = Tug(event.id, event.client_x, event.client_y, fling.is_under_way)
+    } else {
+      bench.act(:pull)
+    }
+  }
+
+  fn follow(event: PointerEvent, has_lifted: Bool = false) {
+    var held = @tug else return
+    if held.pointer != event.id { return }
+    answer = held.follow(event.client_x, event.client_y, has_lifted)
+    @tug = if has_lifted or answer is :pull { none } else { held }
+    match answer {
+      :wait => {}
+      :pull => _ = bench.act(:pull)
+
+      // This is for a browser that hasn't taken over the scrolling, and cancelled the pointer.
+      :scroll(distance) => window.scroll_by(0, distance)
+    }
+  }
 
   <g
     class="front"
@@ -42,7 +70,10 @@ view Front() {
     aria-label="Pull the drawer"
     aria-describedby={if @chalked.is_empty() { none } else { "drawer-chalk" }}
     tabindex="0"
-    on.pointerdown={if event.button == 0 { bench.act(:pull) }}
+    on.pointerdown={take_hold(event)}
+    on.pointermove={follow(event)}
+    on.pointerup={follow(event, has_lifted: true)}
+    on.pointercancel={@tug = none}
     on.click={if event.click_count == 0 { bench.act(:pull) }}
     on.keydown.enter={bench.act(:pull)}
     on.keydown.space.prevent={bench.act(:pull)}
