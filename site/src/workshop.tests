@@ -264,3 +264,45 @@ test "the workshop gives its rule for making room, and names no box while there 
   rule = "the oldest untouched box, or else the oldest opened one, or else the oldest of all."
   expect tab.has_text(css("dialog"), rule) and tab.count(css("dialog .dropped")) == 0
 }
+
+// Latest first, the shelf has Nos. 1 to 40, each with one pull unless it's `untouched`.
+fn tab_on_a_linked_box(untouched: Int? = none) -> BrowserTab {
+  works = List.filled_by(40, i => {
+    Work { ..apprentice(i + 1), deeds: if untouched == i + 1 { [] } else { [:pull] } }
+  })
+
+  tab = open_quietly("/")
+  tab.store(:unsent, "shelf", json.encode(Shelf { works }))
+  tab.visit("/?box=master-7")
+  tab
+}
+
+fn rows(tab: BrowserTab) -> List<Text> { tab.texts(css("dialog li")) }
+
+fn begun_rows(last: Int) -> List<Text> {
+  List.filled_by(last, i => "Apprentice box No. {i + 1} begun")
+}
+
+test "a linked box stays off a shelf of forty begun ones until it's played" {
+  set_time_limit(120s)
+  tab = tab_on_a_linked_box()
+  before = tab.stored(:unsent, "shelf")
+  tab.click("Another box")
+  expect tab.texts(css("dialog .dropped"))
+    == ["The shelf is full, so a new box takes the place of Apprentice box No. 40."]
+  for control in ["Start this box over", "Start over"] { tab.click(control) }
+  tab.reload()
+  tab.click("Another box")
+  expect rows(tab) == begun_rows(40) and tab.stored(:unsent, "shelf") == before
+
+  for control in ["Close", "Pull the drawer", "Another box"] { tab.click(control) }
+  expect rows(tab) == ["Master box No. 7 begun"] + begun_rows(39)
+}
+
+test "a linked box takes an untouched one's place as soon as the workshop opens" {
+  set_time_limit(120s)
+  tab = tab_on_a_linked_box(untouched: 20)
+  tab.click("Another box")
+  expect rows(tab)
+    == ["Master box No. 7 untouched"] + begun_rows(40).filter(row => not row.contains("No. 20 "))
+}
