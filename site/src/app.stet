@@ -13,13 +13,18 @@ import ./preferences
 import ./replay
 import ./replay_controls { ReplayControls }
 import ./report { Report, Tools }
+import ./shelf { Shelf }
 import ./sheet { Sheet, SheetOptions }
 
 // Start over always asks first.
 claim before bench.start_over() { dialog.confirm returned true }
 
 // The shelf is saved in just one place, and never without first looking for newer work.
-claim before bench.save() { bench.read_the_shelf called }
+claim before bench.save(_) { bench.read_the_shelf called }
+
+// Only an order, which first picks an unused box, puts one on the shelf whatever that costs.
+claim before bench.save(is_ordered) { not is_ordered or Shelf.unused returned _ }
+claim never uses Shelf.put except [bench.save]
 
 claim never uses Storage.set except [
   bench.save,

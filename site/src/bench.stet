@@ -203,10 +203,10 @@ fn bring_out(chosen: Design) {
   router.replace("?box={chosen.code()}")
 }
 
-pub fn take_down(chosen: Design) {
+pub fn take_down(chosen: Design, is_ordered: Bool = false) {
   if chosen != @design { notices.clear() }
   bring_out(chosen)
-  save()
+  save(is_ordered: is_ordered)
 }
 
 // Loading the page saves nothing, so a box that has only been looked at isn't on the shelf yet.
@@ -216,7 +216,8 @@ pub fn shelve() {
 }
 
 pub fn make_new(grade: Grade) {
-  take_down(@saved.value.unused(Design { grade, number: 1 + Random.below(maker.last_number) }))
+  chosen = @saved.value.unused(Design { grade, number: 1 + Random.below(maker.last_number) })
+  take_down(chosen, is_ordered: true)
 }
 
 pub fn start_over() {
@@ -252,9 +253,9 @@ fn read_the_shelf() {
   if @saved.is_unreadable and not was_unreadable { notices.raise(:lost_work) }
 }
 
-fn save() {
+fn save(is_ordered: Bool = false) {
   work = work_so_far()
-  @saved.change(it => it.put(work))
+  @saved.change(it => if is_ordered { it.put(work) } else { it.keep(work) })
 }
 
 fn look_for_damage() {

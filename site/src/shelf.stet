@@ -234,6 +234,18 @@ pub fn Shelf.put(edit self, work: Work) {
   @works.insert(0, work)
 }
 
+// Saves the work on a box that hasn't just been ordered.
+pub fn Shelf.keep(edit self, work: Work) {
+  // A box that hasn't been played never costs a half-solved one.
+  claim if work.progress() == :untouched and (old @works).size <= 40 {
+    every other in old @works {
+      other.design == work.design or other.progress() != :begun or @works.has(other)
+    }
+  }
+
+  @put(work)
+}
+
 // The first box from this number on that isn't on the shelf already.
 pub fn Shelf.unused(self, from: Design) -> Design {
   claim result.grade == from.grade and every work in @works { work.design != result }
