@@ -22,9 +22,9 @@ It's written in Stet, whose pages are experimental. It has only been tried in Ch
 - **Pin this position** keeps where all twelve bars stand, under the lowest free name from Pin I to Pin V. The start and a pinned position can't be pinned. Start and each pin say how many sure pushes away they are, whatever the switches say. Pins are saved with their box, Start over removes them, and they don't show once the drawer is open. A saved pin is left out, with no notice, if sure pushes can't reach it or it has no name of its own from I to V.
 - **Choose Start or a pin** to walk there by a shortest run of sure pushes. The first step comes at once, and then four a second, each an ordinary push. A push, a pull, Step back, a hint, another walk, Start over, a change of box, a reload or another tab's move in this box ends the walk. Nothing else does, so it goes on if you pencil, pin, or choose the place that it's passing. If you remove the pin that it's heading for, it still goes there, but the report doesn't name the pin.
 - **Step back** reverses a step, and counts as one. **Hint** gives the next move of a shortest way in.
-- **Another box** makes a new one, about 10, 20 or 34 steps deep. A first visit starts with Apprentice box No. 1. The browser keeps 40 boxes on a shelf, as you left them, and the page's address names the box, so a friend can try the same one. A linked box is kept once you play it or press Another box.
+- **Another box** makes a new one, about 10, 20 or 34 steps deep. A first visit starts with Apprentice box No. 1. The browser keeps 40 boxes on a shelf, as you left them, and the page's address names the box, so a friend can try the same one. A linked box is kept once you play it or press Another box. But while all 40 are begun, it stays off the shelf for as long as it's untouched, whatever you press.
 - **A double tap or double click** that opens or closes a dialog does just what one does. After a tap has opened or closed one, a press is ignored if it begins less than 0.4 seconds after that tap ended, and less than 50 px from it. Any other press acts as usual, and keys never wait.
-- **A full shelf** makes room by dropping its oldest untouched box, or else its oldest opened one, or else the oldest of all, and never the box that's being put there. Oldest means touched longest ago. A box with a push, a pull, a pencil mark or a hint isn't untouched. The workshop names the box that a new one would replace. A linked box takes its place by the same rule, but with no such warning.
+- **A full shelf** makes room by dropping its oldest untouched box, or else its oldest opened one, or else the oldest of all, and never the box that's being put there. Oldest means touched longest ago. A box with a push, a pull, a pencil mark or a hint isn't untouched. The workshop names the box that a new one would replace. A linked box that's kept takes its place by the same rule, but with no such warning.
 - **If the saved shelf is damaged,** every entry that can be read is kept, in order, and a notice says that some work couldn't be. **A link that names no box** gives your latest one, or the first, and a notice too. Each notice stays until the next push, pull or change of box.
 - **Two tabs** share the shelf. If both are played at the same instant, a move can be lost.
 - **On a phone on its side,** the whole box shows beside the report, and stays put as you scroll to the sheet.
@@ -51,7 +51,8 @@ These are proved, for every box and every run of pushes, within the limits that 
 | The search behind a hint finds a way that frees the drawer, and no way is shorter. | solver.stet |
 | An attempt, its pencil marks and its pins come back just as they were saved. So does a shelf that has a box on it, and it isn't called damaged. | attempt.stet, shelf.stet |
 | Putting a box on the shelf changes no other, and looking one up gives its saved work. | shelf.stet |
-| The shelf drops a box only to add a 41st. Of the 40 that were there, it drops the oldest untouched one, or else the oldest opened one, or else the oldest. So a half-solved box goes only if none of the 40 is untouched or opened, though the new box may be untouched. | shelf.stet |
+| The shelf drops a box only to add a 41st. Of the 40 that were there, it drops the oldest untouched one, or else the oldest opened one, or else the oldest. So a half-solved box goes only if none of the 40 is untouched or opened. | shelf.stet |
+| A half-solved box never makes way for an untouched one, except as a new box is ordered. A box stays off the shelf only if it's untouched and all 40 others are begun. | shelf.stet, app.stet |
 | A box counts as untouched exactly when nothing is saved of it but its name. | shelf.stet |
 | Start over needs a yes in a dialog. | app.stet |
 | A push, or anything else that saves the shelf, has first asked for it to be read again. | app.stet |

@@ -209,7 +209,8 @@ pub fn take_down(chosen: Design, is_ordered: Bool = false) {
   save(is_ordered: is_ordered)
 }
 
-// Loading the page saves nothing, so a box that has only been looked at isn't on the shelf yet.
+// Loading the page saves nothing, so a box that has only been looked at isn't on the shelf yet. It
+// still stays off, if it would cost a half-solved one.
 pub fn shelve() {
   read_the_shelf()
   save()

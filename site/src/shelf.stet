@@ -243,7 +243,18 @@ pub fn Shelf.keep(edit self, work: Work) {
     }
   }
 
-  @put(work)
+  // It stays off only if it's untouched and new to a full shelf of begun boxes.
+  claim if work.progress() == :untouched
+      and (old @works).size >= 40
+      and every other in old @works { other.design != work.design and other.progress() == :begun } {
+    self == old self
+  } else {
+    Shelf.put(work: work) called and @works.first() == work
+  }
+
+  is_new = not @works.any(other => other.design == work.design)
+  would_cost_a_game = is_new and @next_to_go() is some(at) and @works[at].progress() == :begun
+  if not (would_cost_a_game and work.progress() == :untouched) { @put(work) }
 }
 
 // The first box from this number on that isn't on the shelf already.

@@ -306,3 +306,21 @@ test "a linked box takes an untouched one's place as soon as the workshop opens"
   expect rows(tab)
     == ["Master box No. 7 untouched"] + begun_rows(40).filter(row => not row.contains("No. 20 "))
 }
+
+test "an untouched linked box costs no game whatever is pressed, and an order costs just one" {
+  set_time_limit(120s)
+  tab = tab_on_a_linked_box()
+  for control in ["Start here", "Chalk the bars", "Another box", "Close", "Another box"] {
+    tab.click(control)
+  }
+
+  expect rows(tab) == begun_rows(40)
+  if each(false, true) {
+    tab.click(css("dialog li:first-child button"))
+    tab.click("Another box")
+    expect rows(tab) == begun_rows(40)
+  } else {
+    for control in ["New journeyman box", "Another box"] { tab.click(control) }
+    expect rows(tab) == ["{title(tab)} untouched"] + begun_rows(39)
+  }
+}
