@@ -144,15 +144,16 @@ export async function openSite(folder) {
   const goTo = (url) =>
     Promise.all([once(messages, "Page.loadEventFired"), tell("Page.navigate", { url })]);
 
+  const resize = (width, height, mobile = false) =>
+    tell("Emulation.setDeviceMetricsOverride", { width, height, deviceScaleFactor: 1, mobile });
+
   // Loads the page as on a first visit, unless fewer kinds of storage are `lost`.
   async function visit({
     width = 1280, height = 800, motion = "no-preference", lost = "local_storage,indexeddb",
     query = "", hasTouch = false,
   } = {}) {
     await goTo("about:blank");
-    await tell("Emulation.setDeviceMetricsOverride", {
-      width, height, deviceScaleFactor: 1, mobile: hasTouch,
-    });
+    await resize(width, height, hasTouch);
     await tell("Emulation.setTouchEmulationEnabled", { enabled: hasTouch });
     if (lost) await tell("Storage.clearDataForOrigin", { origin, storageTypes: lost });
     await tell("Emulation.setEmulatedMedia", {
@@ -187,5 +188,5 @@ export async function openSite(folder) {
     await rm(profile, { recursive: true, force: true, maxRetries: 10 });
   }
 
-  return { visit, run, runUntil, press, mouse, finger, colorsAt, descriptionOf, close };
+  return { visit, resize, run, runUntil, press, mouse, finger, colorsAt, descriptionOf, close };
 }

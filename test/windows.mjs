@@ -2,7 +2,9 @@
 // Any window that's at least 500 px each way shows the whole box, the report and its advice.
 import assert from "node:assert/strict";
 import { test } from "node:test";
-import { coveredControls, offScreen, page, press, showAt, textOf } from "./looking.mjs";
+import {
+  boundsOf, coveredControls, offScreen, page, press, pushes, showAt, textOf,
+} from "./looking.mjs";
 
 const boxAndReport = ".box, .pad, .front, .handle, .report, .advice";
 
@@ -23,5 +25,41 @@ test("a small window shows the box and the report, and scrolls to the sheet", as
       const covered = await coveredControls();
       assert.deepEqual([...await offScreen(part), ...covered], [], `${part} at ${width} by ${height}`);
     }
+  }
+});
+
+const widths = [500, 560, 619, 620, 632, 667, 720, 800, 896, 897, 1024, 1121, 1920];
+const heights = [500, 560, 600, 672, 673, 750, 836, 837, 860, 1200];
+
+test("every size of window shows them, with the longest advice and once the box is open", async () => {
+  const wrong = [];
+  async function lookAtEverySize(when) {
+    await showAt(2000);
+    for (const width of widths) {
+      for (const height of heights) {
+        await page.resize(width, height);
+        const [hidden] = await offScreen(boxAndReport);
+        if (hidden || await scrollsSideways()) wrong.push(`${width} by ${height}, ${when}: ${hidden}`);
+      }
+    }
+  }
+
+  await page.visit();
+  await press("Push bar A left");
+  assert.match(await textOf(".advice"), /closed for good/);
+  await lookAtEverySize("shut");
+  for (const control of [...pushes, "Pull the drawer"]) await press(control);
+  await lookAtEverySize("open");
+  assert.deepEqual(wrong, []);
+});
+
+test("a phone, or a window that has room for them, has its box at full size", async () => {
+  for (const [width, height, boxWidth] of [
+    [390, 664, 366], [430, 600, 406], [844, 390, 333], [540, 800, 516], [720, 840, 608],
+    [768, 1024, 608], [897, 500, 402], [1280, 800, 620],
+  ]) {
+    await page.visit({ width, height, hasTouch: true });
+    const [box] = await boundsOf(".box");
+    assert.equal(Math.round(box.width), boxWidth, `${width} by ${height}`);
   }
 });
