@@ -28,6 +28,7 @@ It's written in Stet, whose pages are experimental. It has only been tried in Ch
 - **If the saved shelf is damaged,** every entry that can be read is kept, in order, and a notice says that some work couldn't be. **A link that names no box** gives your latest one, or the first, and a notice too. Each notice stays until the next push, pull or change of box.
 - **Two tabs** share the shelf. If both are played at the same instant, a move can be lost.
 - **On a phone on its side,** the whole box shows beside the report, and stays put as you scroll to the sheet.
+- **Any window that's at least 500 px each way** shows the whole box, the report and its advice without scrolling. A small, wide one is laid out like a phone on its side, and in any other that's short of room the box shrinks.
 - **The replay** waits while its tab is hidden.
 - **Guesses** are scored once the drawer is open, and the sheet crosses out any wrong one that ink hasn't covered. One that ink has corrected still counts as wrong. Those at a crossing with no tooth are neither scored nor crossed out, and with no scored guess there's no figure.
 
@@ -83,6 +84,7 @@ These are only tested:
 
 - That a box gets made, has its grade's depth, teeth and latches, and is the one that it has always been. The tests try 100 boxes of each grade, and slow/every_box.sh tries all 299,997.
 - That just the blocker is seen to tremble, or is lit if motion is reduced; that the wood is solid until it's seen to clear; that a replay's step ends before the next, and its slider doesn't glide; that no control covers another; and that the box and the report fit on ten sizes of phone on its side. test/seen.mjs measures these in Chromium, on the first box.
+- That the box and the report fit in 81 sizes of window from 500 by 500 up, with a mouse or a touch screen (test/windows.mjs).
 - That the page draws, saves and replays the game that was played. bench.tests plays nine games beside a plain model, two of them with pins and walks.
 - That each bar's end shows its own forecast and gives it to a screen reader, what the two switches do to chalk, and the order of the list of places. test/chalk.mjs measures that the marks are at least 11 px wide on a phone of 667 by 375, and clear of the lid.
 - That the drawer shows its letters and marks and gives them to a screen reader, that a tap on one is an ordinary pull, and what the switches, a reload, Start over and opening do to them (drawer.tests). test/chalk.mjs measures that three are at least 11 px in size on five phones, and clear of the handle.

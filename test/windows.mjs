@@ -28,28 +28,33 @@ test("a small window shows the box and the report, and scrolls to the sheet", as
   }
 });
 
-const widths = [500, 560, 619, 620, 632, 667, 720, 800, 896, 897, 1024, 1121, 1920];
-const heights = [500, 560, 600, 672, 673, 750, 836, 837, 860, 1200];
+const widths = [500, 560, 607, 608, 667, 720, 896, 897, 1920];
+const heights = [500, 600, 672, 700, 767, 800, 830, 840, 864];
 
 test("every size of window shows them, with the longest advice and once the box is open", async () => {
   const wrong = [];
-  async function lookAtEverySize(when) {
+  async function lookAtEverySize(when, hasTouch) {
     await showAt(2000);
     for (const width of widths) {
       for (const height of heights) {
-        await page.resize(width, height);
+        await page.resize(width, height, hasTouch);
         const [hidden] = await offScreen(boxAndReport);
         if (hidden || await scrollsSideways()) wrong.push(`${width} by ${height}, ${when}: ${hidden}`);
       }
     }
   }
 
-  await page.visit();
-  await press("Push bar A left");
-  assert.match(await textOf(".advice"), /closed for good/);
-  await lookAtEverySize("shut");
-  for (const control of [...pushes, "Pull the drawer"]) await press(control);
-  await lookAtEverySize("open");
+  for (const hasTouch of [false, true]) {
+    await page.visit({ hasTouch });
+    await press("Push bar A left");
+    assert.match(await textOf(".advice"), /closed for good/);
+    await lookAtEverySize("shut", hasTouch);
+    await page.run(() => (document.querySelector(".advice").style.letterSpacing = "1px"));
+    await lookAtEverySize("in a wider font", hasTouch);
+    for (const control of [...pushes, "Pull the drawer"]) await press(control);
+    await lookAtEverySize("open", hasTouch);
+  }
+
   assert.deepEqual(wrong, []);
 });
 

@@ -27,8 +27,26 @@ main {
   .stage { position: static }
 }
 
-/* On a phone on its side, the box fills the height and stays put while the rest scrolls. */
-@media (orientation: landscape) and (max-height: 30rem) and (max-width: 64rem) {
+/* In a small window the box keeps its width if the last line of advice fits below it. Otherwise it
+   shrinks to leave the report its whole height. The 999 makes that a jump. */
+@media (500px <= width <= 56rem) and (height >= 500px) and (aspect-ratio < 4/3) {
+  .stage {
+    --masthead: 6.34rem;
+    --words: calc(1.42rem + 2lh);
+    --widest: calc((100svh - var(--masthead) - var(--words)) * 0.897);
+    --shrunk: calc((100svh - var(--masthead) - 4.9rem) * 0.897);
+    width: clamp(var(--shrunk), 100% + (var(--widest) - 100%) * 999, 100%);
+    max-width: 100%;
+    justify-self: center;
+  }
+
+  @media (pointer: coarse) { .stage { --masthead: 7.09rem } }
+  @media (width >= 38rem) { .stage { --words: calc(1.42rem + 1lh) } }
+}
+
+/* On a phone on its side, or in a small, wide window, the box stays put while the rest scrolls. */
+@media (orientation: landscape) and (max-height: 30rem) and (max-width: 64rem),
+  (min-aspect-ratio: 4/3) and (min-height: 500px) and (max-width: 56rem) {
   main {
     grid-template:
       "stage header" auto

@@ -10,3 +10,8 @@ p { margin: 0 }
   .telling { min-height: 4.4rem }
   .report { font-size: 1.05rem }
 }
+
+/* Here app.css may leave room for just one line of advice. If a wide font needs two, the words rise. */
+@media (38rem <= width <= 56rem) and (48rem <= height < 54rem) {
+  .telling { height: 4.4rem; padding-bottom: calc(2.98rem - 1lh); align-content: unsafe end }
+}
