@@ -101,21 +101,37 @@ export async function openSite(folder) {
   );
   const ended = once(chromium, "close").finally(() => server.close());
   const { messages, send } = connect(chromium);
-  const { targetId } = await send("Target.createTarget", { url: "about:blank" });
-  const { sessionId } = await send("Target.attachToTarget", { targetId, flatten: true });
-  const tell = (method, params = {}) => send(method, params, sessionId);
-  await tell("Page.enable");
+
+  async function attach(newWindow) {
+    const { targetId } = await send("Target.createTarget", { url: "about:blank", newWindow });
+    const { sessionId } = await send("Target.attachToTarget", { targetId, flatten: true });
+    const tell = (method, params = {}) => send(method, params, sessionId);
+    await tell("Page.enable");
+
+    // Calls a function in the page, so it can use nothing here but its arguments.
+    async function run(action, ...args) {
+      const { result, exceptionDetails } = await tell("Runtime.evaluate", {
+        expression: `(${action})(...${JSON.stringify(args)})`,
+        awaitPromise: true,
+        returnByValue: true,
+      });
+      if (exceptionDetails) throw new Error(result.description);
+      return result.value;
+    }
+
+    const goTo = (url) =>
+      Promise.all([once(messages, "Page.loadEventFired"), tell("Page.navigate", { url })]);
+
+    return { tell, run, goTo };
+  }
+
+  const { tell, run, goTo } = await attach();
   await tell("Page.addScriptToEvaluateOnNewDocument", { source: `(${holdTimers})()` });
 
-  // Calls a function in the page, so it can use nothing here but its arguments.
-  async function run(action, ...args) {
-    const { result, exceptionDetails } = await tell("Runtime.evaluate", {
-      expression: `(${action})(...${JSON.stringify(args)})`,
-      awaitPromise: true,
-      returnByValue: true,
-    });
-    if (exceptionDetails) throw new Error(result.description);
-    return result.value;
+  // Another window of the same browser, in which time passes as usual.
+  async function openWindow() {
+    const other = await attach(true);
+    return { run: other.run, visit: (query) => other.goTo(origin + query) };
   }
 
   const runUntil = (selector) => run((it) => window.runUntil(it), selector);
@@ -140,9 +156,6 @@ export async function openSite(folder) {
     tell("Input.dispatchTouchEvent", {
       type: `touch${type}`, touchPoints: type === "End" ? [] : [{ x, y }], timestamp: time / 1000,
     });
-
-  const goTo = (url) =>
-    Promise.all([once(messages, "Page.loadEventFired"), tell("Page.navigate", { url })]);
 
   const resize = (width, height, mobile = false) =>
     tell("Emulation.setDeviceMetricsOverride", { width, height, deviceScaleFactor: 1, mobile });
@@ -188,5 +201,7 @@ export async function openSite(folder) {
     await rm(profile, { recursive: true, force: true, maxRetries: 10 });
   }
 
-  return { visit, resize, run, runUntil, press, mouse, finger, colorsAt, descriptionOf, close };
+  return {
+    visit, resize, run, runUntil, press, mouse, finger, colorsAt, descriptionOf, openWindow, close,
+  };
 }
