@@ -33,17 +33,20 @@ const click = (page, selector) =>
 
 const push = (page, move) => click(page, `[aria-label="Push bar ${move}"]`);
 
+async function followHints(page, count) {
+  for (let step = 0; step < count; step++) {
+    await click(page, "button:has(+ .tally)");
+    await push(page, (await textOf(page, ".report")).match(/^Try pushing bar (.*)\.$/)[1]);
+  }
+}
+
 // With no screen, Chromium gives every window the focus, so this sends what a desktop's would.
 const leave = (page) => page.run(() => dispatchEvent(new FocusEvent("blur")));
 
 test("a walk in one window loses no move in another, and none of its own", async () => {
   await visit(first, "master-16");
   await visit(second, "apprentice-1");
-  for (let step = 0; step < 34; step++) {
-    await click(first, ".desk > .row > button:nth-child(2)");
-    await push(first, (await textOf(first, ".report")).match(/^Try pushing bar (.*)\.$/)[1]);
-  }
-
+  await followHints(first, 34);
   assert.equal(await textOf(first, ".place"), "Start 34 steps away");
   await click(first, ".place");
   await leave(first);
@@ -63,4 +66,20 @@ test("a walk in one window loses no move in another, and none of its own", async
     await visit(page, code);
     assert.equal(await textOf(page, ".tally"), tally);
   }
+});
+
+test("a window that has been left saves nothing more, but a move of the focus isn't leaving", async () => {
+  await visit(first, "apprentice-2");
+  await followHints(first, 10);
+  await first.run(() => {
+    document.querySelector(".place").focus();
+    document.querySelector(".place").click();
+    document.querySelector(".front").focus();
+  });
+  await waitFor(first, ".tally", /^1[2-9] steps/);
+  await leave(first);
+  const saved = () => first.run(() => ({ ...localStorage }));
+  const before = await saved();
+  await sleep(1500);
+  assert.deepEqual(await saved(), before);
 });

@@ -140,6 +140,24 @@ test "a move that the tab didn't hear of ends its walk too" {
   expect tally(tab) == "5 steps · 1 knock"
 }
 
+// A browser has no lock on its storage, so any save from a tab that has been left could land on a
+// move in the tab that's in use.
+test "a tab that has been left saves nothing, whatever it was doing" {
+  set_time_limit(120s)
+  tab = open_quietly("/")
+  play(tab, "6 down")
+  tab.click("Pin this position")
+  play(tab, way_in.cut(',').1 else panic("it has ten pushes"))
+  tab.click(each("Start 10 steps away", "Pin I 9 steps away", "Step back", "Pull the drawer"))
+  wait(each(0ms, 600ms))
+  tab.hide()
+  (saved, shown) = (tab.stored(:unsent, "shelf"), tally(tab))
+  wait(10s)
+  tab.show()
+  wait(5s)
+  expect tab.stored(:unsent, "shelf") == saved and tally(tab) == shown
+}
+
 test "nothing else ends a walk, in this tab or another" {
   set_time_limit(120s)
   (other, elsewhere) = (open_quietly("/"), open_quietly("/?box=apprentice-2"))
