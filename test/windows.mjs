@@ -28,8 +28,8 @@ test("a small window shows the box and the report, and scrolls to the sheet", as
   }
 });
 
-const widths = [500, 560, 607, 608, 667, 720, 896, 897, 1920];
-const heights = [500, 600, 672, 700, 767, 800, 830, 840, 864];
+const widths = [500, 560, 607, 608, 735, 736, 896, 897, 1920];
+const heights = [500, 608, 609, 700, 767, 800, 830, 840, 864];
 
 test("every size of window shows them, with the longest advice and once the box is open", async () => {
   const wrong = [];

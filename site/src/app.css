@@ -29,7 +29,7 @@ main {
 
 /* In a small window the box keeps its width if the last line of advice fits below it. Otherwise it
    shrinks to leave the report its whole height. The 999 makes that a jump. */
-@media (500px <= width <= 56rem) and (height >= 500px) and (aspect-ratio < 4/3) {
+@media (500px <= width <= 56rem) and (height >= 500px) {
   .stage {
     --masthead: 6.34rem;
     --words: calc(1.42rem + 2lh);
@@ -46,7 +46,7 @@ main {
 
 /* On a phone on its side, or in a small, wide window, the box stays put while the rest scrolls. */
 @media (orientation: landscape) and (max-height: 30rem) and (max-width: 64rem),
-  (min-aspect-ratio: 4/3) and (min-height: 500px) and (max-width: 56rem) {
+  (46rem <= width <= 56rem) and (500px <= height <= 38rem) {
   main {
     grid-template:
       "stage header" auto
@@ -56,6 +56,6 @@ main {
     padding: 0.5rem 0.75rem;
   }
 
-  .stage { position: sticky; top: 0.5rem }
+  .stage { position: sticky; top: 0.5rem; width: 100% }
   .desk { gap: 0.4rem }
 }

@@ -34,7 +34,7 @@ p { margin-bottom: 0.4rem; font-style: italic }
 
 /* On a phone on its side, or in a small, wide window, the sheet has only the room beside the box. */
 @media (orientation: landscape) and (max-height: 30rem) and (max-width: 64rem),
-  (min-aspect-ratio: 4/3) and (min-height: 500px) and (max-width: 56rem) {
+  (46rem <= width <= 56rem) and (500px <= height <= 38rem) {
   section { display: flex; flex-wrap: wrap; justify-content: center }
   .plan { flex: 1 1 14rem; min-width: 0; max-height: calc(100svh - 2rem) }
   .margin { order: 1; grid-template-columns: 168px }
