@@ -20,13 +20,13 @@ It's written in Stet, whose pages are experimental. It has only been tried in Ch
 - **Chalk** on a bar's end forecasts its push, while the box is shut, and never prevents it. A push aims at six squares, one at each of its bar's crossings, and you've been to a square if its two bars have stood at those stops together in this attempt. The first of these that fits is the forecast: *stopped* if a knock has shown one of the six to be wood, *sure* if you've been to all six, *doubtful* if one that you haven't been to is pencilled as wood, *hopeful* if one is pencilled as a notch, and otherwise *untried*, which is a question mark. A push past the last stop gets none. With ink off, chalk goes by the pencil alone, and "Chalk the bars" hides it.
 - **Chalk on the drawer** has the letter of each bar that has trembled at a pull in this attempt, in alphabetical order, while the box is shut. It never prevents a pull or changes one. Each letter's mark goes by those pulls, and by the rule that a bar lets go at just one end of its travel. It's *stopped* (holding the drawer) at the middle stop or where the bar has trembled at a pull, and *sure* (let go) at the end opposite one where it has. A bar that has only trembled at its middle stop is *untried* at both ends, since chalk never gives away the hidden lock. Nothing is read into which of several bars trembled, or how many latches a grade has. With ink off every letter is untried, and "Chalk the bars" hides them.
 - **Pin this position** keeps where all twelve bars stand, under the lowest free name from Pin I to Pin V. The start and a pinned position can't be pinned. Start and each pin say how many sure pushes away they are, whatever the switches say. Pins are saved with their box, Start over removes them, and they don't show once the drawer is open. A saved pin is left out, with no notice, if sure pushes can't reach it or it has no name of its own from I to V.
-- **Choose Start or a pin** to walk there by a shortest run of sure pushes. The first step comes at once, and then four a second, each an ordinary push. A push, a pull, Step back, a hint, another walk, Start over, a change of box, a reload or another tab's move in this box ends the walk. Nothing else does, so it goes on if you pencil, pin, or choose the place that it's passing. If you remove the pin that it's heading for, it still goes there, but the report doesn't name the pin.
+- **Choose Start or a pin** to walk there by a shortest run of sure pushes. The first step comes at once, and then four a second, each an ordinary push. A push, a pull, Step back, a hint, another walk, Start over, a change of box, a reload, leaving its tab or window, or another tab's move in this box ends the walk. Nothing else does, so it goes on if you pencil, pin, or choose the place that it's passing. If you remove the pin that it's heading for, it still goes there, but the report doesn't name the pin.
 - **Step back** reverses a step, and counts as one. **Hint** gives the next move of a shortest way in.
 - **Another box** makes a new one, about 10, 20 or 34 steps deep. A first visit starts with Apprentice box No. 1. The browser keeps 40 boxes on a shelf, as you left them, and the page's address names the box, so a friend can try the same one. A linked box is kept once you play it or press Another box. But while all 40 are begun, it stays off the shelf for as long as it's untouched, whatever you press.
 - **A double tap or double click** that opens or closes a dialog does just what one does. After a tap has opened or closed one, a press is ignored if it begins less than 0.4 seconds after that tap ended, and less than 50 px from it. Any other press acts as usual, and keys never wait.
 - **A full shelf** makes room by dropping its oldest untouched box, or else its oldest opened one, or else the oldest of all, and never the box that's being put there. Oldest means touched longest ago. A box with a push, a pull, a pencil mark or a hint isn't untouched. The workshop names the box that a new one would replace. A linked box that's kept takes its place by the same rule, but with no such warning.
 - **If the saved shelf is damaged,** every entry that can be read is kept, in order, and a notice says that some work couldn't be. **A link that names no box** gives your latest one, or the first, and a notice too. Each notice stays until the next push, pull or change of box.
-- **Two tabs** share the shelf. If both are played at the same instant, a move can be lost.
+- **Two tabs** share the shelf. A tab that you've left saves nothing, since its walk ends. If both are played by hand at the same instant, a move can be lost. So can a walk's last step, if you move in another window within a few milliseconds of both that step and leaving.
 - **On a phone on its side,** the whole box shows beside the report, and stays put as you scroll to the sheet.
 - **Any window that's at least 500 px each way** shows the whole box, the report and its advice without scrolling. A small, wide one is laid out like a phone on its side, and in any other that's short of room the box shrinks.
 - **The replay** waits while its tab is hidden.
@@ -88,7 +88,7 @@ These are only tested:
 - That the page draws, saves and replays the game that was played. bench.tests plays nine games beside a plain model, two of them with pins and walks.
 - That each bar's end shows its own forecast and gives it to a screen reader, what the two switches do to chalk, and the order of the list of places. test/chalk.mjs measures that the marks are at least 11 px wide on a phone of 667 by 375, and clear of the lid.
 - That the drawer shows its letters and marks and gives them to a screen reader, that a tap on one is an ordinary pull, and what the switches, a reload, Start over and opening do to them (drawer.tests). test/chalk.mjs measures that three are at least 11 px in size on five phones, and clear of the handle.
-- A walk's pace, what ends it and what doesn't, and what's reported on arriving (walk.tests).
+- A walk's pace, what ends it and what doesn't, and what's reported on arriving (walk.tests). That a tab that has been left saves nothing, and that a walk costs no move in another window (test/two_windows.mjs).
 - All else that the page draws and says, including the final figures, and that the ink leaves out nothing that was felt.
 - That damage to a saved shelf loses no entry that it didn't touch, and that the loss of one is reported. shelf.tests damages generated shelves. Damage that leaves a valid shelf isn't noticed, such as one digit for another, a cut that joins two entries into one, or a misspelled field name, which can blank that box's game.
 - When each notice comes and goes, and which box the workshop names.

@@ -78,7 +78,8 @@ pub view Help(on.close) {
     <p>
       <b>"Pin"</b>
       " up to five positions. Choose a pin, or Start, and the bars walk there by the fewest sure "
-      "pushes. Each counts as a step, and a push, a pull, Step back or a hint ends the walk."
+      "pushes. Each counts as a step, and a push, a pull, Step back or a hint ends the walk. "
+      "So does leaving this tab or window."
     </p>
     <p>"With a keyboard, type a bar's letter or number, and then use the arrow keys."</p>
     <shortcuts.Sheet commands={commands.general}/>
