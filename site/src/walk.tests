@@ -132,11 +132,14 @@ test "another tab's move ends a walk, and its own walk goes on" {
   expect tally(tab) == count and tally(other) == count and not report(tab).starts_with("Back")
 }
 
-test "a move that the tab didn't hear of ends its walk too" {
+test "a move that the tab didn't hear of ends its walk too, and isn't saved over" {
+  set_time_limit(120s)
   tab = tab_on_a_short_walk()
   saved = tab.stored(:unsent, "shelf") else panic("the steps were saved")
   tab.store(:unsent, "shelf", saved.replace(`],"guesses"`, `,"pull"],"guesses"`), is_heard: false)
   wait(10s)
+  expect tally(tab) == "5 steps · 1 knock"
+  tab.reload()
   expect tally(tab) == "5 steps · 1 knock"
 }
 
