@@ -101,6 +101,22 @@ test("a key, a tap elsewhere and a double tap that's all on the box never wait",
   assert.equal(await textOf(".tally"), "4 steps · 1 knock");
 });
 
+test("a double tap orders one box, even if the page is too busy to draw between its taps", async () => {
+  for (const [name, hand] of Object.entries(hands)) {
+    await visit({ width: 390, height: 664, hasTouch: name === "finger", motion: "no-preference" });
+    await choose("Another box");
+    const [at, time] = [await middleOf("New master box"), Date.now()];
+    await Promise.all([
+      page.run(() => { for (const until = Date.now() + 600; Date.now() < until;); }),
+      hand.down(at, time), hand.up(at, time + 30), hand.down(at, time + 160), hand.up(at, time + 190),
+    ]);
+    await page.run(() => drawn());
+    assert.equal(await textOf(".tally"), "0 steps · 0 knocks");
+    await choose("Another box");
+    assert.equal(await page.run(() => document.querySelectorAll("dialog li").length), 2);
+  }
+});
+
 // All that a tap could change.
 const state = () =>
   page.run(() => JSON.stringify([
@@ -151,7 +167,7 @@ test("a second tap adds nothing to one that opens or closes a dialog, on any scr
 });
 
 // A tap outside a dialog closes it, so that can stand for a button that lies over anything.
-test("a second tap reaches no kind of control behind a dialog, shut or open", async () => {
+test("neither tap reaches any kind of control behind a dialog, shut or open", async () => {
   const wrong = [];
   for (const hand of Object.keys(hands)) {
     await visit({ hasTouch: hand === "finger" });
@@ -171,7 +187,10 @@ test("a second tap reaches no kind of control behind a dialog, shut or open", as
           document.querySelector("dialog").style.translate = "-200vw";
           return [middleOf(samples[it]), samples[it].outerHTML.slice(0, 60)];
         }, i);
-        if (await secondTapActs(hands[hand], at) || await textOf("dialog")) wrong.push(`${hand}: ${name}`);
+        const saved = await page.run(() => JSON.stringify(localStorage));
+        const hasActed = await secondTapActs(hands[hand], at)
+          || saved !== await page.run(() => JSON.stringify(localStorage));
+        if (hasActed || await textOf("dialog")) wrong.push(`${hand}: ${name}`);
         await closeDialogs();
       }
     }
