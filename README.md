@@ -53,7 +53,7 @@ These are proved, for every box and every run of pushes, within the limits that 
 | An attempt, its pencil marks and its pins come back just as they were saved. So does a shelf that has a box on it, and it isn't called damaged. | attempt.stet, shelf.stet |
 | Putting a box on the shelf changes no other, and looking one up gives its saved work. | shelf.stet |
 | The shelf drops a box only to add a 41st. Of the 40 that were there, it drops the oldest untouched one, or else the oldest opened one, or else the oldest. So a half-solved box goes only if none of the 40 is untouched or opened. | shelf.stet |
-| A half-solved box never makes way for an untouched one, except as a new box is ordered. A box stays off the shelf only if it's untouched and all 40 others are begun. | shelf.stet, app.stet |
+| The rule for saving a box that hasn't just been ordered never drops a half-solved box for an untouched one. It leaves a box off only if that's untouched, and the shelf is full of begun ones. | shelf.stet |
 | A box counts as untouched exactly when nothing is saved of it but its name. | shelf.stet |
 | Start over needs a yes in a dialog. | app.stet |
 | A push, or anything else that saves the shelf, has first asked for it to be read again. | app.stet |
@@ -77,6 +77,7 @@ Where the proofs stop:
 
 - The proofs cover the rules' answers, and not what's on the screen. It's only tested that the page passes on each tap and key, gives the rules the right box, history and switches, and shows what they answer. The proofs in app.stet and bench.stet also rely on Stet's experimental model of a page.
 - That a save keeps another tab's work is only tested. The proof would accept an old reading of the shelf, such as one from the start of a walk. It's also only tested that no part of the page saves as it appears, and that nothing but Start over blanks a box.
+- That every save but an order's goes by the rule for a box that hasn't been ordered is only tested (workshop.tests). Nor does that proof cover a shelf of more than 40, which the page never writes.
 - No proof says that making a box, or a search, finishes without an error.
 - The proofs and the code share some definitions, so a mistake in one of those could get past both. They include when a tooth has room, when a square is a notch or wood, and when a latch is released (lock.stet), which square a tooth is in (bars.stet), and which knocks the chalk goes by (`Outcome.knock` in attempt.stet). These are only tested.
 

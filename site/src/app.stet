@@ -4,7 +4,7 @@ import ./bench
 import ./box_view { BoxView }
 import ./chalk { ChalkKey }
 import ./commands
-import ./double_tap
+import ./double_tap  // It listens by itself.
 import ./letter { Letter }
 import ./masthead { Masthead }
 import ./notices { Notices }

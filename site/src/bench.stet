@@ -97,7 +97,8 @@ task watch_for_damage {
   look_for_damage()
 }
 
-// Each step of a walk is saved, and could land on a move that's made in another tab at that instant.
+// Each step of a walk is saved, and could land on a move that's made in another tab at that
+// instant.
 task end_walk_on_leaving {
   loop {
     await Window.wait_for(["blur", "visibilitychange"])

@@ -1,5 +1,5 @@
 // A tap that opens or closes a dialog puts something new under the finger. This keeps the second
-// half of a double tap from reaching it, on any page that imports it.
+// half of a double tap from reaching it.
 import browser
 
 // A second press comes within this many milliseconds of the first one's release, and this many

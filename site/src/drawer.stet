@@ -59,7 +59,7 @@ view Front() {
       :wait => {}
       :pull => _ = bench.act(:pull)
 
-      // This is for a browser that hasn't taken over the scrolling, and cancelled the pointer.
+      // A browser that scrolls by itself cancels the pointer, so this is for one that doesn't.
       :scroll(distance) => window.scroll_by(0, distance)
     }
   }
