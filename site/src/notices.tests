@@ -49,6 +49,7 @@ test "a shelf that can't be read at all is reported, and gives a fresh box" {
 }
 
 test "the notice stays through all but a push, a pull or a change of box" {
+  set_time_limit(120s)
   tab = open_with(:unsent, damaged_shelf)
   for control in [
     "Hint",

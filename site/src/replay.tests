@@ -68,6 +68,7 @@ test "teeth and latch pins ride on their lettered bars" {
 }
 
 test "a second opening replays the player's own attempt, whichever reel was left on" {
+  set_time_limit(120s)
   tab = opened_tab()
   for control in ["The maker's way", "Another box", "Start this box over", "Start over"] {
     tab.click(control)

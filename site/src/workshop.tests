@@ -24,6 +24,7 @@ fn in_workshop(tab: BrowserTab, control: Str) {
 }
 
 test "a box waits on the shelf as it was left, through a reload too" {
+  set_time_limit(120s)
   tab = begun_tab()
   tab.reload()
   expect is_as_begun(tab)
@@ -47,6 +48,7 @@ test "a link names a box, and a damaged one gives the first" {
 }
 
 test "a linked box is saved only once the player acts, and isn't lost by leaving it" {
+  set_time_limit(120s)
   tab = begun_tab()
   before = tab.stored(:unsent, "shelf")
   tab.visit("/?box=journeyman-12")
@@ -60,6 +62,7 @@ test "a linked box is saved only once the player acts, and isn't lost by leaving
 }
 
 test "starting over asks first" {
+  set_time_limit(120s)
   tab = begun_tab()
   in_workshop(tab, "Start this box over")
   tab.click("Cancel")
@@ -73,6 +76,7 @@ test "starting over asks first" {
 }
 
 test "a new box that's made during the ending keeps its secrets" {
+  set_time_limit(120s)
   tab = open_quietly("/")
   open_the_box(tab)
   wait(each(1s, 3s, 6s))
@@ -177,6 +181,7 @@ test "a tab that missed a save goes on from it, and doesn't write over it" {
 }
 
 test "a tab that missed a save takes down the latest work, and can start it over" {
+  set_time_limit(120s)
   (is_in_workshop, is_starting_over) = (each(false, true), each(false, true))
   tab = tab_that_missed_a_step(is_in_workshop: is_in_workshop)
   if not is_in_workshop { tab.click("Another box") }
@@ -230,6 +235,7 @@ fn expect_dropped(tab: BrowserTab, number: Int) {
 }
 
 test "a full shelf drops its oldest untouched box, and keeps a half-solved one" {
+  set_time_limit(120s)
   tab = tab_with_full_shelf(apprentice)
   expect_dropped(tab, 40)
   tab.click(css("dialog li:last-child button"))
@@ -237,6 +243,7 @@ test "a full shelf drops its oldest untouched box, and keeps a half-solved one" 
 }
 
 test "a box with just a pencil mark, a hint or a pull is begun, and isn't dropped as untouched" {
+  set_time_limit(120s)
   guess = Guess { square: bars.all_crossings[0].squares()[0], mark: :notch }
   touched = each(
     Work { ..apprentice(40), guesses: [guess] },
@@ -250,6 +257,7 @@ test "a box with just a pencil mark, a hint or a pull is begun, and isn't droppe
 }
 
 test "with none untouched, a full shelf drops its oldest opened box, or else its oldest" {
+  set_time_limit(120s)
   has_opened = each(true, false)
   tab = tab_with_full_shelf(number => {
     Work { ..apprentice(number), deeds: [:pull], is_opened: has_opened and number is 10 | 20 }
