@@ -151,6 +151,12 @@ export async function openSite(folder) {
       timestamp: time / 1000,
     });
 
+  // `type` is "Pressed" or "Released".
+  const pen = (type, { x, y }) =>
+    tell("Input.dispatchMouseEvent", {
+      type: `mouse${type}`, x, y, button: "left", clickCount: 1, pointerType: "pen",
+    });
+
   // `type` is "Start", "Move" or "End".
   const finger = (type, { x, y }, time = Date.now()) =>
     tell("Input.dispatchTouchEvent", {
@@ -202,6 +208,7 @@ export async function openSite(folder) {
   }
 
   return {
-    visit, resize, run, runUntil, press, mouse, finger, colorsAt, descriptionOf, openWindow, close,
+    visit, resize, run, runUntil, press, mouse, pen, finger, colorsAt, descriptionOf, openWindow,
+    close,
   };
 }

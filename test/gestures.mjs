@@ -95,3 +95,23 @@ for (const [bar, direction, dx, dy] of ends) {
     assert.deepEqual(wrong, []);
   });
 }
+
+test("a mouse pulls the drawer only by its left button, and a pen only as it lifts", async () => {
+  await page.visit({ motion: "reduce" });
+  const drawer = await page.run(() => {
+    const { x, y, width, height } = document.querySelector(".stringing").getBoundingClientRect();
+    return { x: x + width / 2, y: y + height / 2 };
+  });
+  const tally = () => page.run(() => drawn().then(() => document.querySelector(".tally").textContent));
+
+  for (const [button, held] of [["middle", 4], ["right", 2]]) {
+    await mouse("Pressed", drawer, button, held);
+    await mouse("Released", drawer, button, 0);
+    assert.equal(await tally(), "0 steps · 0 knocks");
+  }
+
+  await page.pen("Pressed", drawer);
+  assert.equal(await tally(), "0 steps · 0 knocks");
+  await page.pen("Released", drawer);
+  assert.equal(await tally(), "0 steps · 1 knock");
+});

@@ -54,3 +54,22 @@ test "every letter that's a key does something, and the same as a capital" {
     expect plain != untouched and after_pressing("shift+{command.keys}") == plain
   }
 }
+
+// The window is short enough that Space could scroll it.
+test "Space and Enter pull the drawer, and an arrow with Ctrl or Alt pushes nothing" {
+  set_time_limit(120s)
+  tab = player.open_quietly("/")
+  tab.resize(390, 664)
+  tab.focus("Pull the drawer")
+  before = tab.bounding_box(css("h1"))
+  tab.press("space")
+  test_tabs.wait(1s)
+  expect player.tally(tab) == "0 steps · 1 knock" and tab.bounding_box(css("h1")) == before
+
+  for key in ["1", "ctrl+up", "alt+up"] { tab.press(key) }
+  expect player.tally(tab) == "0 steps · 1 knock" and player.drawn_stops(tab) == "221012210221"
+  tab.press("up")
+  expect report(tab) == "Bar 1 slides up."
+  tab.press_in("Pull the drawer", "enter")
+  expect player.tally(tab) == "1 step · 2 knocks"
+}

@@ -58,3 +58,13 @@ test "ink that has corrected a wrong guess isn't crossed out" {
   tab.click("Ink what I've felt")
   expect tab.is_visible("Bottom center: notch, suspected") and tab.count(css(".mistake")) == 1
 }
+
+test "a hint that's asked for again counts again only after a reload" {
+  tab = open_quietly("/")
+  for control in ["Hint", "Hint"] { tab.click(control) }
+  tab.reload()
+  tab.click("Hint")
+  open_the_box(tab)
+  expect tab.texts(css("dt")) == ["your steps", "the maker's", "knocks", "hints"]
+  expect tab.texts(css("dd")) == ["10", "10", "0", "2"]
+}

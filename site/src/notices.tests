@@ -125,3 +125,15 @@ test "any link gives either the box that it names, or the latest one and a notic
     expect tally(tab) == "2 steps · 0 knocks" and notices(tab) == [lost_work, bad_link]
   }
 }
+
+test "a notice outlasts Step back with no step to take, but not a push past the last stop" {
+  tab = open_quietly("/?box=oak")
+  tab.press("z")
+  expect notices(tab) == [bad_link]
+
+  tab.click("Push bar A right")
+  expect player.report(tab) == "Bar A is as far right as it goes."
+  expect notices(tab).is_empty() and tally(tab) == "0 steps · 0 knocks"
+  tab.click("Another box")
+  expect tab.texts(css("dialog li")) == ["Apprentice box No. 1 begun"]
+}

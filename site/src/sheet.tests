@@ -85,3 +85,17 @@ test "the tooth is drawn in the square that it's in, on the plan and in the clos
     expect not place.overlaps(tab.bounding_box(css(wood)))
   }
 }
+
+test "after a reload the close-up is where the latest tooth met wood, whatever was chosen" {
+  tab = open_quietly("/")
+  player.play(tab, "F left, 3 down")
+  tab.click("Pull the drawer")
+  expect tab.name_of(css(".close-up")) == "Close-up of E3"
+  tab.type("Crossing", "B5")
+  expect tab.name_of(css(".close-up")) == "Close-up of B5"
+
+  tab.reload()
+  expect tab.name_of(css(".close-up")) == "Close-up of E3" and tab.value("Crossing") == "E3"
+  expect player.report(tab) == "The drawer is held fast. Bar F trembles."
+  expect player.tally(tab) == "0 steps · 3 knocks"
+}

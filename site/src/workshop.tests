@@ -274,14 +274,14 @@ test "the workshop gives its rule for making room, and names no box while there 
 }
 
 // Latest first, the shelf has Nos. 1 to 40, each with one pull unless it's `untouched`.
-fn tab_on_a_linked_box(untouched: Int? = none) -> BrowserTab {
+fn tab_on_a_linked_box(untouched: Int? = none, code: Str = "master-7") -> BrowserTab {
   works = List.filled_by(40, i => {
     Work { ..apprentice(i + 1), deeds: if untouched == i + 1 { [] } else { [:pull] } }
   })
 
   tab = open_quietly("/")
   tab.store(:unsent, "shelf", json.encode(Shelf { works }))
-  tab.visit("/?box=master-7")
+  tab.visit("/?box={code}")
   tab
 }
 
@@ -331,4 +331,54 @@ test "an untouched linked box costs no game whatever is pressed, and an order co
     for control in ["New journeyman box", "Another box"] { tab.click(control) }
     expect rows(tab) == ["{title(tab)} untouched"] + begun_rows(39)
   }
+}
+
+test "a pencil mark puts a linked box on the shelf, and it's next to go once that's rubbed out" {
+  set_time_limit(120s)
+  tab = tab_on_a_linked_box()
+  for control in ["Top left: blank", "Another box"] { tab.click(control) }
+  expect rows(tab) == ["Master box No. 7 begun"] + begun_rows(39)
+
+  for control in [
+    "Close",
+    "Top left: notch, suspected",
+    "Top left: wood, suspected",
+    "Another box",
+  ] {
+    tab.click(control)
+  }
+
+  expect rows(tab) == ["Master box No. 7 untouched"] + begun_rows(39)
+  expect tab.texts(css("dialog .dropped"))
+    == ["The shelf is full, so a new box takes the place of Master box No. 7."]
+}
+
+test "a box that's started over stays on a full shelf, and is next to go" {
+  set_time_limit(120s)
+  tab = tab_on_a_linked_box(code: "apprentice-20")
+  for control in ["Another box", "Start this box over", "Start over", "Another box"] {
+    tab.click(control)
+  }
+
+  others = begun_rows(40).filter(row => not row.contains("No. 20 "))
+  expect rows(tab) == ["Apprentice box No. 20 untouched"] + others
+  expect tab.texts(css("dialog .dropped"))
+    == ["The shelf is full, so a new box takes the place of Apprentice box No. 20."]
+}
+
+test "Start over in one tab clears the other's tally, pins and chalk, and they go on together" {
+  set_time_limit(120s)
+  first = open_quietly("/")
+  player.play(first, "6 down, 1 up")
+  for control in ["Pin this position", "Pull the drawer"] { first.click(control) }
+  expect player.places(first).size == 2 and player.drawer_chalk(first) == "F stopped"
+
+  second = open_quietly("/")
+  expect tally(second) == "2 steps · 1 knock"
+  for control in ["Another box", "Start this box over", "Start over"] { second.click(control) }
+  expect tally(first) == "0 steps · 0 knocks"
+  expect player.places(first) == ["Start here"] and player.drawer_chalk(first) == ""
+
+  player.play(first, "1 up")
+  expect tally(first) == "1 step · 0 knocks" and tally(second) == "1 step · 0 knocks"
 }
