@@ -19,15 +19,18 @@ import ./sheet { Sheet, SheetOptions }
 // Start over always asks first.
 claim before bench.start_over() { dialog.confirm returned true }
 
-// The shelf is saved in just one place, and never without first looking for newer work.
-claim before bench.save(_) { bench.read_the_shelf called }
+// The shelf is saved by just two functions, and never without first looking for newer work.
+claim before bench.save() { bench.read_the_shelf called }
+claim before bench.save_order() { bench.read_the_shelf called }
 
 // Only an order, which first picks an unused box, puts one on the shelf whatever that costs.
-claim before bench.save(is_ordered) { not is_ordered or Shelf.unused returned _ }
-claim never uses Shelf.put except [bench.save]
+claim before bench.save_order() { Shelf.unused returned _ }
+claim never uses Shelf.put_at_any_cost except [bench.save_order, Shelf.put_if_worth_the_cost]
+claim never uses Shelf.put_if_worth_the_cost except [bench.save]
 
 claim never uses Storage.set except [
   bench.save,
+  bench.save_order,
   preferences.set_inking,
   preferences.set_tracing_on_lid,
   preferences.set_sound,

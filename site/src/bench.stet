@@ -212,10 +212,14 @@ fn bring_out(chosen: Design) {
   router.replace("?box={chosen.code()}")
 }
 
-pub fn take_down(chosen: Design, is_ordered: Bool = false) {
+fn change_to(chosen: Design) {
   if chosen != @design { notices.clear() }
   bring_out(chosen)
-  save(is_ordered: is_ordered)
+}
+
+pub fn take_down(chosen: Design) {
+  change_to(chosen)
+  save()
 }
 
 // Loading the page saves nothing, so a box that has only been looked at isn't on the shelf yet. It
@@ -226,8 +230,8 @@ pub fn shelve() {
 }
 
 pub fn make_new(grade: Grade) {
-  chosen = @saved.value.unused(Design { grade, number: 1 + Random.below(maker.last_number) })
-  take_down(chosen, is_ordered: true)
+  change_to(@saved.value.unused(Design { grade, number: 1 + Random.below(maker.last_number) }))
+  save_order()
 }
 
 pub fn start_over() {
@@ -263,9 +267,15 @@ fn read_the_shelf() {
   if @saved.is_unreadable and not was_unreadable { notices.raise(:lost_work) }
 }
 
-fn save(is_ordered: Bool = false) {
+fn save() {
   work = work_so_far()
-  @saved.change(it => if is_ordered { it.put(work) } else { it.keep(work) })
+  @saved.change(it => it.put_if_worth_the_cost(work))
+}
+
+// A box that has just been ordered is untouched, but the workshop has warned of what it would cost.
+fn save_order() {
+  work = work_so_far()
+  @saved.change(it => it.put_at_any_cost(work))
 }
 
 fn look_for_damage() {

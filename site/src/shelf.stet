@@ -208,7 +208,8 @@ pub fn Shelf.next_to_go(self) -> Int? {
     else (@works.size - 1)
 }
 
-pub fn Shelf.put(edit self, work: Work) {
+// Puts this work first. On a full shelf, a new box costs whichever one is next to go.
+pub fn Shelf.put_at_any_cost(edit self, work: Work) {
   claim @works.first() == work and @work_on(work.design) == work
 
   // The player is promised forty boxes. The others stay as they were, and in order.
@@ -234,8 +235,8 @@ pub fn Shelf.put(edit self, work: Work) {
   @works.insert(0, work)
 }
 
-// Saves the work on a box that hasn't just been ordered.
-pub fn Shelf.keep(edit self, work: Work) {
+// Puts this work first, unless it's an untouched box that would cost a half-solved one.
+pub fn Shelf.put_if_worth_the_cost(edit self, work: Work) {
   // A box that hasn't been played never costs a half-solved one.
   claim if work.progress() == :untouched and (old @works).size <= 40 {
     every other in old @works {
@@ -249,12 +250,12 @@ pub fn Shelf.keep(edit self, work: Work) {
       and every other in old @works { other.design != work.design and other.progress() == :begun } {
     self == old self
   } else {
-    Shelf.put(work: work) called and @works.first() == work
+    Shelf.put_at_any_cost(work: work) called and @works.first() == work
   }
 
   is_new = not @works.any(other => other.design == work.design)
   would_cost_a_game = is_new and @next_to_go() is some(at) and @works[at].progress() == :begun
-  if not (would_cost_a_game and work.progress() == :untouched) { @put(work) }
+  if not (would_cost_a_game and work.progress() == :untouched) { @put_at_any_cost(work) }
 }
 
 // The first box from this number on that isn't on the shelf already.
