@@ -13,6 +13,7 @@ import ./preferences
 import ./replay
 import ./replay_controls { ReplayControls }
 import ./report { Report, Tools }
+import ./saves
 import ./shelf { Shelf }
 import ./sheet { Sheet, SheetOptions }
 
@@ -20,17 +21,17 @@ import ./sheet { Sheet, SheetOptions }
 claim before bench.start_over() { dialog.confirm returned true }
 
 // The shelf is saved by just two functions, and never without first looking for newer work.
-claim before bench.save() { bench.read_the_shelf called }
-claim before bench.save_order() { bench.read_the_shelf called }
+claim before saves.save() { saves.read_the_shelf called }
+claim before saves.save_order() { saves.read_the_shelf called }
 
 // Only an order, which first picks an unused box, puts one on the shelf whatever that costs.
-claim before bench.save_order() { Shelf.unused returned _ }
-claim never uses Shelf.put_at_any_cost except [bench.save_order, Shelf.put_if_worth_the_cost]
-claim never uses Shelf.put_if_worth_the_cost except [bench.save]
+claim before saves.save_order() { Shelf.unused returned _ }
+claim never uses Shelf.put_at_any_cost except [saves.save_order, Shelf.put_if_worth_the_cost]
+claim never uses Shelf.put_if_worth_the_cost except [saves.save]
 
 claim never uses Storage.set except [
-  bench.save,
-  bench.save_order,
+  saves.save,
+  saves.save_order,
   preferences.set_inking,
   preferences.set_tracing_on_lid,
   preferences.set_sound,

@@ -1,6 +1,5 @@
 // The box that's on the bench, and what the player has done to it.
 import router
-import storage
 import ./attempt { Attempt, Deed, Outcome }
 import ./bars { Bar, Crossing, Move, Square }
 import ./knowledge { Forecast, Knowledge }
@@ -8,8 +7,9 @@ import ./maker { Design, Grade }
 import ./notices
 import ./pins { Pin, Pins, Place }
 import ./preferences
+import ./saves
 import ./scene { Scene }
-import ./shelf { Shelf, Work }
+import ./shelf { Work }
 import ./sketch { Sketch }
 import ./solver
 import ./sound
@@ -17,23 +17,7 @@ import ./ways
 
 const first_design = Design { grade: :apprentice, number: 1 }
 
-// The shelf is kept in :unsent, which outlasts a killed browser. Until it's first saved there, it's
-// whatever an earlier version of the page left in :local.
-live earlier =
-  storage.slot("shelf", Shelf {}, from_text: Shelf.from_text, on.outside_change: catch_up())
-
-live saved = storage.slot(
-  "shelf",
-  @earlier.value,
-  from_text: Shelf.from_text,
-  area: :unsent,
-  on.outside_change: catch_up(),
-)
-
-pub live works = @saved.value.works
-pub live next_to_go = @saved.value.next_to_go().map(at => @works[at].design)
-
-pub var design = linked_design() else @works.first()?.design else first_design
+pub var design = linked_design() else saves.shelved.works.first()?.design else first_design
 pub live puzzle = maker.build(@design)
 
 pub var attempt = Attempt(@puzzle)
@@ -90,13 +74,6 @@ task resume {
   bring_out(@design)
 }
 
-// A slot doesn't call `catch_up` for a text that it can read nothing of.
-task watch_for_damage {
-  restart on @saved.is_unreadable, @earlier.is_unreadable
-
-  look_for_damage()
-}
-
 // Each step of a walk is saved, and could land on a move that's made in another tab at that
 // instant.
 task end_walk_on_leaving {
@@ -113,14 +90,12 @@ action jolt() {
   await sleep(500ms)
 }
 
-// The notices go before the shelf is read, so that any damage that's found there is still reported.
 pub fn act(deed: Deed) -> ignorable Outcome? {
   // Nothing, chalk included, keeps a push or a pull from the box.
   claim carry_out(deed) called
 
   walk.stop()
-  notices.clear()
-  read_the_shelf()
+  saves.read_the_shelf(ends_notices: true)
   carry_out(deed)
 }
 
@@ -134,21 +109,23 @@ fn carry_out(deed: Deed) -> ignorable Outcome? {
   @arrived_at = none
   jolt()
   sound.play(outcome)
-  save()
+  saves.save()
   outcome
 }
 
 pub fn step_back() {
   walk.stop()
-  if @attempt.step_back() is not none { notices.clear() }
-  read_the_shelf()
+  saves.read_the_shelf(ends_notices: @attempt.step_back() is not none)
+
+  // The reading may have brought in another tab's steps, so this has to ask again.
   if @attempt.step_back() is some(move) { carry_out(:push(move)) }
 }
 
 // The start has no pin.
 pub fn walk_to(pin: Pin?) {
-  if place_elsewhere(pin) is not none { notices.clear() }
-  read_the_shelf()
+  saves.read_the_shelf(ends_notices: place_elsewhere(pin) is not none)
+
+  // The reading may have moved the bars or the pins, so this has to ask again.
   if place_elsewhere(pin) is some(place) and not @attempt.is_open { walk(place) }
 }
 
@@ -164,8 +141,7 @@ action walk(place: Place) {
     carry_out(:push(ways.step_toward(@attempt, place.pose) else panic("a place stays in reach")))
     if @attempt.pose == place.pose { break }
     await sleep(250ms)
-    notices.clear()
-    read_the_shelf()
+    saves.read_the_shelf(ends_notices: true)
 
     // News of another tab's move stops the walk, but it would still run on to its next wait.
     if not walk.running { return }
@@ -177,70 +153,65 @@ action walk(place: Place) {
 
 pub fn ask_for_hint() {
   walk.stop()
-  read_the_shelf()
+  saves.read_the_shelf()
   if @hint is not none or @attempt.is_open { return }
   @hint = solver.shortest_way(@attempt.lock, @attempt.pose) else panic("every move can be undone")
   @hints_taken += 1
-  save()
+  saves.save()
 }
 
 pub fn look_at(crossing: Crossing) { @close_up = crossing }
 
 pub fn pencil(square: Square) {
-  read_the_shelf()
+  saves.read_the_shelf()
   if @attempt.is_open { return }
   @sketch.pencil(square)
-  save()
+  saves.save()
 }
 
 pub fn add_pin() {
-  read_the_shelf()
+  saves.read_the_shelf()
   @pinned.add(@attempt)
-  save()
+  saves.save()
 }
 
 pub fn remove_pin(pin: Pin) {
-  read_the_shelf()
+  saves.read_the_shelf()
   @pinned.remove(pin)
-  save()
+  saves.save()
 }
 
 // Puts a box on the bench as it was left. The address names it, so that it can be shared.
 fn bring_out(chosen: Design) {
-  read_the_shelf()
-  lay_out(@saved.value.work_on(chosen))
+  saves.read_the_shelf(ends_notices: chosen != @design)
+  lay_out(saves.shelved.work_on(chosen))
   router.replace("?box={chosen.code()}")
 }
 
-fn change_to(chosen: Design) {
-  if chosen != @design { notices.clear() }
-  bring_out(chosen)
-}
-
 pub fn take_down(chosen: Design) {
-  change_to(chosen)
-  save()
+  bring_out(chosen)
+  saves.save()
 }
 
 // Loading the page saves nothing, so a box that has only been looked at isn't on the shelf yet. It
 // still stays off, if it would cost a half-solved one.
 pub fn shelve() {
-  read_the_shelf()
-  save()
+  saves.read_the_shelf()
+  saves.save()
 }
 
 pub fn make_new(grade: Grade) {
-  change_to(@saved.value.unused(Design { grade, number: 1 + Random.below(maker.last_number) }))
-  save_order()
+  bring_out(saves.shelved.unused(Design { grade, number: 1 + Random.below(maker.last_number) }))
+  saves.save_order()
 }
 
 pub fn start_over() {
-  read_the_shelf()
+  saves.read_the_shelf()
   lay_out(Work { design: @design })
-  save()
+  saves.save()
 }
 
-fn lay_out(work: Work) {
+pub fn lay_out(work: Work) {
   // Another tab's pencil mark or pin leaves a walk alone, and so does taking down the same box.
   if work.design != @design or work.deeds != @attempt.deeds() {
     walk.stop()
@@ -257,35 +228,4 @@ fn lay_out(work: Work) {
   @hint = none
 }
 
-fn work_so_far() -> Work { Work.of(@design, @attempt, @sketch, @hints_taken, @pinned) }
-
-// A tab that was frozen can miss another's save. So whatever leads to a save begins with this, or
-// it would write an old game over a newer one. If there's news, the slot calls `catch_up` at once.
-fn read_the_shelf() {
-  was_unreadable = @saved.is_unreadable
-  @saved.read_again()
-  if @saved.is_unreadable and not was_unreadable { notices.raise(:lost_work) }
-}
-
-fn save() {
-  work = work_so_far()
-  @saved.change(it => it.put_if_worth_the_cost(work))
-}
-
-// A box that has just been ordered is untouched, but the workshop has warned of what it would cost.
-fn save_order() {
-  work = work_so_far()
-  @saved.change(it => it.put_at_any_cost(work))
-}
-
-fn look_for_damage() {
-  text = Storage.get(:unsent, "shelf") else Storage.get(:local, "shelf") else return
-  if shelf.is_damaged(text) { notices.raise(:lost_work) }
-}
-
-// Another tab has saved, and it may have the same box on its bench.
-fn catch_up() {
-  look_for_damage()
-  work = @works.first_where(it => it.design == @design) else return
-  if work != work_so_far() { lay_out(work) }
-}
+pub fn work_so_far() -> Work { Work.of(@design, @attempt, @sketch, @hints_taken, @pinned) }

@@ -2,6 +2,7 @@
 import widgets/dialog { Dialog }
 import ./bench
 import ./maker { Grade }
+import ./saves
 import ./shelf
 
 view GradeButton(grade: Grade, on.choose) {
@@ -13,6 +14,8 @@ view GradeButton(grade: Grade, on.choose) {
 }
 
 pub view Workshop(on.close) {
+  live next_to_go = saves.shelved.next_to_go().map(at => saves.shelved.works[at].design)
+
   fn start_over() {
     detail =
       "The bars go back to where they began, your tracing is rubbed out, and your pins are removed."
@@ -40,7 +43,7 @@ pub view Workshop(on.close) {
         />
       }
     </div>
-    if bench.next_to_go is some(design) {
+    if @next_to_go is some(design) {
       <p class="dropped">"The shelf is full, so a new box takes the place of {design.title()}."</p>
     }
     <h3>"Or take one down from the shelf"</h3>
@@ -49,7 +52,7 @@ pub view Workshop(on.close) {
       "the oldest untouched box, or else the oldest opened one, or else the oldest of all."
     </p>
     <ul>
-      for work in bench.works {
+      for work in saves.shelved.works {
         <li>
           <button
             class="ghost"
