@@ -41,7 +41,7 @@ pub view BarEnd(move: Move) {
   live along = -move.way.sign * (bar_reach - 26)
   live track = layout.track(move.bar)
   live place = if is_lettered(move.bar) { "{@along} {@track}" } else { "{@track} {@along}" }
-  live forecast = bench.chalk_on(move)
+  live forecast = chalk.on_bar_end(move)
 
   // The point that's this far toward the lid.
   fn inward(distance: Int) -> layout.Point {
@@ -95,7 +95,7 @@ pub view BarEnd(move: Move) {
   <g
     id="bar-{move.bar}-{move.way.name}"
     class="bar-end"
-    class.chalked={bench.has_chalk}
+    class.chalked={chalk.is_shown}
     class.hinted={bench.hint?.first() == move}
     transform="translate({@place})"
     role="button"
@@ -116,7 +116,7 @@ pub view BarEnd(move: Move) {
       <rect class="pad" x="-23" y="-27" width="38" height="54" rx="4"/>
       <path class="arrow" d="M-19-7l6 7l-6 7"/>
     </g>
-    <At point={inward(if bench.has_chalk { -7 } else { 0 })}>
+    <At point={inward(if chalk.is_shown { -7 } else { 0 })}>
       <text y="8">{bars.name(move.bar)}</text>
     </At>
     if @forecast is some(forecast) { <At point={inward(18)}><Chalk forecast={forecast}/></At> }

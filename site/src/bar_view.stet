@@ -1,7 +1,7 @@
 // One bar, with an end to push on each side of the lid.
 import ./bar_end { BarEnd }
 import ./bars { Bar, Move, Way, is_lettered }
-import ./bench
+import ./chalk
 import ./layout { bar_reach, bar_width }
 import ./scene { Scene }
 import ./shapes { Sliding }
@@ -46,7 +46,7 @@ pub view BarView(bar: Bar, scene: Scene, is_clear: Bool) {
   // The arrow keys push both ways from one end, so a screen reader is told of both on coming to it.
   live chalked = Way.all.filter_map(way => {
     move = Move { bar, way }
-    "{words.direction(move)} {(try bench.chalk_on(move)).name}"
+    "{words.direction(move)} {(try chalk.on_bar_end(move)).name}"
   })
 
   <Carried bar={bar} scene={scene}>

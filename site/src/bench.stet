@@ -1,8 +1,7 @@
-// The box that's on the bench, and what the player has done to it.
+// The box that's on the bench, and what the player has done to it. saves.stet keeps it.
 import router
 import ./attempt { Attempt, Deed, Outcome }
-import ./bars { Bar, Crossing, Move, Square }
-import ./knowledge { Forecast, Knowledge }
+import ./bars { Crossing, Move, Square }
 import ./maker { Design, Grade }
 import ./notices
 import ./pins { Pin, Pins, Place }
@@ -13,7 +12,7 @@ import ./shelf { Work }
 import ./sketch { Sketch }
 import ./solver
 import ./sound
-import ./ways
+import ./walk
 
 const first_design = Design { grade: :apprentice, number: 1 }
 
@@ -29,9 +28,6 @@ var pinned = Pins {}
 // The shortest way to the drawer, from when the player asks until their next deed.
 pub var hint: List<Move>? = none
 
-// The place that a walk has come to, until the next deed.
-pub var arrived_at: Place? = none
-
 live ink = if preferences.chosen.inks_what_is_felt { @attempt.felt() } else { Map() }
 pub live strokes = @sketch.under_ink(@ink)
 
@@ -41,47 +37,12 @@ pub live crossed_out: List<Square> = if @attempt.is_open {
   []
 }
 
-live known = Knowledge.of(@attempt.start, @attempt.history)
-live heeded = if preferences.chosen.inks_what_is_felt { @known } else { Knowledge {} }
-
-pub live has_chalk = preferences.chosen.has_chalk and not @attempt.is_open
-
-pub fn chalk_on(move: Move) -> Forecast? {
-  if not @has_chalk { return none }
-  @heeded.forecast(@sketch, @attempt.pose, move)
-}
-
-// With ink off the letters stay, and only their marks forget what has been felt.
-pub live chalk_on_drawer: List<(Bar, Forecast)> = if @has_chalk {
-  @known.latch_bars().map(bar => (bar, @heeded.latch_forecast(@attempt.pose, bar)))
-} else {
-  []
-}
-
 pub live places: List<Place> = [Place { pin: none, pose: @attempt.start }] + @pinned.places()
 pub live can_pin = @pinned.next(@attempt) is not none
 
-// How many sure pushes away each of the places is.
-pub live distances = ways.sure_ways(@attempt, @places.map(place => place.pose))
-  .map(way => way?.size else panic("every place stays in reach"))
-
 pub live scene = Scene.after(@attempt, @attempt.history.size, jolt.running)
 
-fn linked_design() -> Design? { Design.from_code(try router.query("box")) }
-
-task resume {
-  if router.query("box") is not none and linked_design() is none { notices.raise(:bad_link) }
-  bring_out(@design)
-}
-
-// Each step of a walk is saved, and could land on a move that's made in another tab at that
-// instant.
-task end_walk_on_leaving {
-  loop {
-    await Window.wait_for(["blur", "visibilitychange"])
-    walk.stop()
-  }
-}
+// Pushes and pulls.
 
 // The box shakes for as long as this runs.
 action jolt() {
@@ -94,19 +55,20 @@ pub fn act(deed: Deed) -> ignorable Outcome? {
   // Nothing, chalk included, keeps a push or a pull from the box.
   claim carry_out(deed) called
 
-  walk.stop()
+  walk.end()
   saves.read_the_shelf(ends_notices: true)
   carry_out(deed)
 }
 
-fn carry_out(deed: Deed) -> ignorable Outcome? {
+// Every push and pull comes here, once the shelf has been read.
+pub fn carry_out(deed: Deed) -> ignorable Outcome? {
   claim Attempt.act(deed: deed) returned result
   claim if result is some(outcome) { sound.play(outcome) called }
 
   outcome = try @attempt.act(deed)
   if outcome is :knocked(_, _, square) { @close_up = square.crossing }
   @hint = none
-  @arrived_at = none
+  walk.forget_arrival()
   jolt()
   sound.play(outcome)
   saves.save()
@@ -114,45 +76,17 @@ fn carry_out(deed: Deed) -> ignorable Outcome? {
 }
 
 pub fn step_back() {
-  walk.stop()
+  walk.end()
   saves.read_the_shelf(ends_notices: @attempt.step_back() is not none)
 
   // The reading may have brought in another tab's steps, so this has to ask again.
   if @attempt.step_back() is some(move) { carry_out(:push(move)) }
 }
 
-// The start has no pin.
-pub fn walk_to(pin: Pin?) {
-  saves.read_the_shelf(ends_notices: place_elsewhere(pin) is not none)
-
-  // The reading may have moved the bars or the pins, so this has to ask again.
-  if place_elsewhere(pin) is some(place) and not @attempt.is_open { walk(place) }
-}
-
-fn place_elsewhere(pin: Pin?) -> Place? {
-  @places.first_where(place => place.pin == pin and place.pose != @attempt.pose)
-}
-
-// Each step is worked out from where the bars are just then, so none can be stale.
-action walk(place: Place) {
-  restart if running
-
-  loop {
-    carry_out(:push(ways.step_toward(@attempt, place.pose) else panic("a place stays in reach")))
-    if @attempt.pose == place.pose { break }
-    await sleep(250ms)
-    saves.read_the_shelf(ends_notices: true)
-
-    // News of another tab's move stops the walk, but it would still run on to its next wait.
-    if not walk.running { return }
-  }
-
-  // Its pin may have been removed on the way.
-  if @places.has(place) { @arrived_at = place }
-}
+// Hints, the pencil and pins.
 
 pub fn ask_for_hint() {
-  walk.stop()
+  walk.end()
   saves.read_the_shelf()
   if @hint is not none or @attempt.is_open { return }
   @hint = solver.shortest_way(@attempt.lock, @attempt.pose) else panic("every move can be undone")
@@ -179,6 +113,15 @@ pub fn remove_pin(pin: Pin) {
   saves.read_the_shelf()
   @pinned.remove(pin)
   saves.save()
+}
+
+// Changes of box.
+
+fn linked_design() -> Design? { Design.from_code(try router.query("box")) }
+
+task resume {
+  if router.query("box") is not none and linked_design() is none { notices.raise(:bad_link) }
+  bring_out(@design)
 }
 
 // Puts a box on the bench as it was left. The address names it, so that it can be shared.
@@ -211,11 +154,13 @@ pub fn start_over() {
   saves.save()
 }
 
+// From saved work to the bench, and back.
+
 pub fn lay_out(work: Work) {
   // Another tab's pencil mark or pin leaves a walk alone, and so does taking down the same box.
   if work.design != @design or work.deeds != @attempt.deeds() {
-    walk.stop()
-    @arrived_at = none
+    walk.end()
+    walk.forget_arrival()
   }
 
   jolt.stop()

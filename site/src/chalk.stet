@@ -1,6 +1,25 @@
-// The chalk marks that forecast a push, and their key.
+// What's chalked on the bars and the drawer, how each mark is drawn, and the key to them.
+import ./bars { Bar, Move }
 import ./bench
-import ./knowledge { Forecast }
+import ./knowledge { Forecast, Knowledge }
+import ./preferences
+
+live known = Knowledge.of(bench.attempt.start, bench.attempt.history)
+live heeded = if preferences.chosen.inks_what_is_felt { @known } else { Knowledge {} }
+
+pub live is_shown = preferences.chosen.has_chalk and not bench.attempt.is_open
+
+pub fn on_bar_end(move: Move) -> Forecast? {
+  if not @is_shown { return none }
+  @heeded.forecast(bench.sketch, bench.attempt.pose, move)
+}
+
+// With ink off the letters stay, and only their marks forget what has been felt.
+pub live on_drawer: List<(Bar, Forecast)> = if @is_shown {
+  @known.latch_bars().map(bar => (bar, @heeded.latch_forecast(bench.attempt.pose, bar)))
+} else {
+  []
+}
 
 // They differ in outline, since they're only a few pixels wide on a phone.
 table outline(forecast: Forecast) -> Str {
@@ -27,7 +46,7 @@ pub view ChalkSwatch(forecast: Forecast) {
 pub fn id_in_key(forecast: Forecast) -> HtmlName { "chalk-{forecast.name}" }
 
 pub view ChalkKey() {
-  if bench.has_chalk {
+  if @is_shown {
     <ul class="chalk-key" aria-label="Key to the chalk">
       for forecast in Forecast.all {
         <li>

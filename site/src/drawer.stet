@@ -39,7 +39,7 @@ pub view Drawer(scene: Scene) {
 view Front() {
   var tug: Tug? = none
 
-  live chalked = bench.chalk_on_drawer.map(((bar, mark)) => "Bar {bars.name(bar)} {mark.name}")
+  live chalked = chalk.on_drawer.map(((bar, mark)) => "Bar {bars.name(bar)} {mark.name}")
 
   fn take_hold(event: PointerEvent) {
     if event.button != 0 { return }
@@ -88,7 +88,7 @@ view Front() {
     }
     if not @chalked.is_empty() {
       <g id="drawer-chalk" role="img" aria-label={@chalked.join(", ")}>
-        for place, (bar, mark) in bench.chalk_on_drawer key bar {
+        for place, (bar, mark) in chalk.on_drawer key bar {
           <LatchChalk place={place} bar={bar} mark={mark}/>
         }
       </g>

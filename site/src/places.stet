@@ -2,11 +2,12 @@
 import icons { Icon }
 import ./bench
 import ./pins { Place }
+import ./walk
 import ./words
 
 view PlaceRow(place: Place, distance: Int) {
   <li class.here={distance == 0}>
-    <button class="place plain" on.click={bench.walk_to(place.pin)}>
+    <button class="place plain" on.click={walk.head_for(place.pin)}>
       <b>{place.name()}</b>" "<small>{words.distance(distance)}</small>
     </button>
     if place.pin is some(pin) {
@@ -28,7 +29,7 @@ pub view Places() {
     </button>
     <ul>
       for i, place in bench.places key place.name() {
-        <PlaceRow place={place} distance={bench.distances[i]}/>
+        <PlaceRow place={place} distance={walk.distances[i]}/>
       }
     </ul>
   </div>

@@ -3,6 +3,7 @@ import icons { Icon }
 import ./bench
 import ./replay
 import ./scene { Scene }
+import ./walk
 import ./words
 
 pub view Report(scene: Scene) {
@@ -15,7 +16,7 @@ pub view Report(scene: Scene) {
     )
   } else if scene.latest is some(outcome) {
     (
-      bench.arrived_at.map(words.arrival) else words.describe(outcome),
+      walk.arrived_at.map(words.arrival) else words.describe(outcome),
       words.advise(outcome, bench.puzzle),
     )
   } else {
