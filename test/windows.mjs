@@ -68,3 +68,31 @@ test("a phone, or a window that has room for them, has its box at full size", as
     assert.equal(Math.round(box.width), boxWidth, `${width} by ${height}`);
   }
 });
+
+// How many pixels a CSS length comes to, in the report.
+const pixelsIn = (length) =>
+  page.run((it) => {
+    const ruler = document.querySelector(".telling").appendChild(document.createElement("div"));
+    ruler.style.height = it;
+    const { height } = ruler.getBoundingClientRect();
+    ruler.remove();
+    return height;
+  }, length);
+
+test("each measure that app.css sizes the box by is true of its part, or just over", async () => {
+  for (const hasTouch of [false, true]) {
+    await page.visit({ width: 700, height: 700, hasTouch });
+    const [masthead, box, line] = await boundsOf("header, .box, .report");
+    const heightOfBox = (shape) => `calc(${box.width}px / var(${shape}))`;
+    for (const [measure, height, mostToSpare] of [
+      ["var(--masthead-height)", masthead.height, 0.1],
+      ["var(--report-line)", line.height, 0.1],
+      ["var(--report-height)", line.height + await pixelsIn("2lh"), 5],
+      [heightOfBox("--box-shape"), box.height, 0.1],
+      [heightOfBox("--loose-box-shape"), box.height, 5],
+    ]) {
+      const spare = await pixelsIn(measure) - height;
+      assert.ok(0 <= spare && spare <= mostToSpare, `${measure} has ${spare} px to spare.`);
+    }
+  }
+});

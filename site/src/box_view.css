@@ -1,3 +1,10 @@
+/* The viewBox in box_view.stet is 732 by 816, so the box is 0.8971 as wide as it's tall. app.css turns
+   a height into a width by these. Both are rounded down, so that the box never overruns that height. */
+:global(:root) {
+  --box-shape: 0.897; /* above the report, where every pixel counts */
+  --loose-box-shape: 0.89; /* beside the report, where it leaves a few to spare */
+}
+
 .frame { position: relative }
 
 .box {

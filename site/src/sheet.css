@@ -1,6 +1,8 @@
+/* app.css rearranges the sheet where it has only the room beside the box. */
 section {
+  --close-up-width: 168px;
   display: grid;
-  grid-template-columns: minmax(0, 1fr) 168px;
+  grid-template-columns: minmax(0, 1fr) var(--close-up-width);
   gap: 0.5rem 0.9rem;
   align-items: center;
   padding: 0.9rem;
@@ -29,13 +31,5 @@ p { margin-bottom: 0.4rem; font-style: italic }
 
 @media (max-width: 34rem), (56rem < width < 70rem) {
   section { grid-template-columns: minmax(0, 1fr) }
-  .margin { grid-row: 1; grid-template-columns: 168px 1fr; align-items: center }
-}
-
-/* On a phone on its side, or in a small, wide window, the sheet has only the room beside the box. */
-@media (orientation: landscape) and (max-height: 30rem) and (max-width: 64rem),
-  (46rem <= width <= 56rem) and (500px <= height <= 38rem) {
-  section { display: flex; flex-wrap: wrap; justify-content: center }
-  .plan { flex: 1 1 14rem; min-width: 0; max-height: calc(100svh - 2rem) }
-  .margin { order: 1; grid-template-columns: 168px }
+  .margin { grid-row: 1; grid-template-columns: var(--close-up-width) 1fr; align-items: center }
 }

@@ -71,7 +71,7 @@ view Key() {
 }
 
 pub view Sheet(scene: Scene) {
-  <section class="paper" aria-label="Tracing sheet">
+  <section class="paper tracing-sheet" aria-label="Tracing sheet">
     <Plan scene={scene}/>
     <div class="margin">
       <div>
