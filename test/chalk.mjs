@@ -3,16 +3,15 @@
 import assert from "node:assert/strict";
 import { test } from "node:test";
 import {
-  bars, boundsOf, coveredControls, expectAll, middlesOf, offScreen, page, press, pushes, showAt,
-  showingOf,
+  bars, boundsOf, coveredControls, expectAll, knock, middlesOf, offScreen, page, press,
+  pressAndSettle, pushesIn, showAt, showingOf, wayIn,
 } from "./looking.mjs";
 
 test("on a phone each chalk mark is large enough to read, and is clear of the lid", async () => {
   for (const [width, height, least] of [[360, 740, 13], [667, 375, 11]]) {
     await page.visit({ width, height });
-    for (const push of pushes) {
-      await press(push);
-      await showAt(2000);
+    for (const push of [knock, ...wayIn]) {
+      await pressAndSettle(push);
       const patches = await boundsOf(".box .chalk rect");
       assert.ok(patches.length >= bars.length);
       expectAll(patches, (patch) => patch.width >= least && patch.height >= least);
@@ -27,9 +26,9 @@ test("on a phone each chalk mark is large enough to read, and is clear of the li
 
 async function findThreeLatches(size) {
   await page.visit({ ...size, query: "?box=master-16" });
-  for (const run of [[], ["2 up", "2 up", "D right", "D right"], ["C left", "C left"]]) {
-    for (const push of run) await press(`Push bar ${push}`);
-    await press("Pull the drawer");
+  await press("Pull the drawer");
+  for (const run of ["2 up, 2 up, D right, D right", "C left, C left"]) {
+    await press(...pushesIn(run), "Pull the drawer");
   }
 
   await showAt(2000);
@@ -65,9 +64,6 @@ test("a screen reader gets the drawer's chalk with the drawer, unless it's turne
   assert.equal(await page.descriptionOf("Pull the drawer"), "Bar C sure, Bar D sure, Bar F stopped");
   await press("Push bar C right");
   assert.equal(await page.descriptionOf("Pull the drawer"), "Bar C stopped, Bar D sure, Bar F stopped");
-  await page.run(() => {
-    [...document.querySelectorAll("label")].find((it) => /Chalk the bars/.test(it.textContent)).click();
-    return drawn();
-  });
+  await press("Chalk the bars");
   assert.equal(await page.descriptionOf("Pull the drawer"), "");
 });

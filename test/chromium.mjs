@@ -57,6 +57,22 @@ function connect(chromium) {
   return { messages, send };
 }
 
+// This runs in every window's page, and gives these to the functions that a test runs there.
+function addHelpers() {
+  window.drawn = async () => {
+    for (let frame = 0; frame < 2; frame++) await new Promise(requestAnimationFrame);
+  };
+  window.middleOf = (element) => {
+    const { x, y, width, height } = element.getBoundingClientRect();
+    return { x: x + width / 2, y: y + height / 2 };
+  };
+
+  // A row of the shelf or of the places goes by its first words. The last match is in the top dialog.
+  window.controlNamed = (name) =>
+    [...document.querySelectorAll("button, [role=button], label")].findLast((it) =>
+      (it.ariaLabel ?? (it.querySelector("span, b") ?? it).textContent) === name);
+}
+
 // This runs in the page. A timer that's due only fires during `runUntil`, so a test sees the same
 // things on a slow machine.
 function holdTimers() {
@@ -68,9 +84,6 @@ function holdTimers() {
   window.clearTimeout = (id) => {
     clearRealTimeout(id);
     due.delete(id);
-  };
-  window.drawn = async () => {
-    for (let frame = 0; frame < 2; frame++) await new Promise(requestAnimationFrame);
   };
   window.runUntil = async (selector) => {
     const deadline = Date.now() + 30_000;
@@ -107,6 +120,7 @@ export async function openSite(folder) {
     const { sessionId } = await send("Target.attachToTarget", { targetId, flatten: true });
     const tell = (method, params = {}) => send(method, params, sessionId);
     await tell("Page.enable");
+    await tell("Page.addScriptToEvaluateOnNewDocument", { source: `(${addHelpers})()` });
 
     // Calls a function in the page, so it can use nothing here but its arguments.
     async function run(action, ...args) {
@@ -122,26 +136,31 @@ export async function openSite(folder) {
     const goTo = (url) =>
       Promise.all([once(messages, "Page.loadEventFired"), tell("Page.navigate", { url })]);
 
-    return { tell, run, goTo };
+    // Presses each of these controls in turn, as a key or a screen reader would.
+    async function press(...names) {
+      for (const name of names) {
+        await run((it) => {
+          controlNamed(it).dispatchEvent(new PointerEvent("click", { bubbles: true }));
+          return drawn();
+        }, name);
+      }
+    }
+
+    const textOf = (selector) => run((it) => document.querySelector(it)?.textContent, selector);
+
+    return { tell, run, goTo, press, textOf };
   }
 
-  const { tell, run, goTo } = await attach();
+  const { tell, run, goTo, press, textOf } = await attach();
   await tell("Page.addScriptToEvaluateOnNewDocument", { source: `(${holdTimers})()` });
 
   // Another window of the same browser, in which time passes as usual.
   async function openWindow() {
     const other = await attach(true);
-    return { run: other.run, visit: (query) => other.goTo(origin + query) };
+    return { ...other, visit: (query) => other.goTo(origin + query) };
   }
 
   const runUntil = (selector) => run((it) => window.runUntil(it), selector);
-
-  const press = (label) =>
-    run((name) => {
-      const control = document.querySelector(`[aria-label="${name}"]`);
-      control.dispatchEvent(new PointerEvent("click", { bubbles: true }));
-      return drawn();
-    }, label);
 
   // `type` is "Pressed", "Moved" or "Released". `held` is the buttons that are down afterward, with
   // 1 for the left and 4 for the middle. The page is told that it happened at `time`.
@@ -208,7 +227,7 @@ export async function openSite(folder) {
   }
 
   return {
-    visit, resize, run, runUntil, press, mouse, pen, finger, colorsAt, descriptionOf, openWindow,
-    close,
+    visit, resize, run, runUntil, press, textOf, mouse, pen, finger, colorsAt, descriptionOf,
+    openWindow, close,
   };
 }

@@ -4,7 +4,7 @@
 import assert from "node:assert/strict";
 import { test } from "node:test";
 import { setTimeout as sleep } from "node:timers/promises";
-import { controls, page, press, pushes, showAt, textOf } from "./looking.mjs";
+import { controls, page, press, pressAndSettle, showAt, textOf, wayIn } from "./looking.mjs";
 
 const hands = {
   finger: {
@@ -28,48 +28,28 @@ async function tap(hand, at, time = Date.now()) {
 
 const doubleTap = async (hand, at) => tap(hand, at, await tap(hand, at) + 160);
 
-// This runs in the page. A row of the shelf goes by its box's name.
-function addHelpers() {
-  window.middleOf = (element) => {
-    element.scrollIntoView({ block: "nearest" });
-    const { x, y, width, height } = element.getBoundingClientRect();
-    return { x: x + width / 2, y: y + height / 2 };
-  };
-  window.button = (name) => [...document.querySelectorAll("button, [role=button]")].findLast((it) =>
-    (it.ariaLabel ?? (it.querySelector("span") ?? it).textContent) === name);
-}
+const visit = (options) => page.visit({ motion: "reduce", ...options });
 
-async function visit(options) {
-  await page.visit({ motion: "reduce", ...options });
-  await page.run(addHelpers);
-}
-
-// As a key or a screen reader would.
-async function choose(...names) {
-  for (const name of names) {
-    await page.run((it) => {
-      button(it).dispatchEvent(new PointerEvent("click", { bubbles: true }));
-      return drawn();
-    }, name);
-    await showAt(2000);
-  }
-}
-
-const middleOf = (name) => page.run((it) => middleOf(button(it)), name);
+// Scrolls to a control, and gives the point to tap it at.
+const aimAt = (name) =>
+  page.run((it) => {
+    controlNamed(it).scrollIntoView({ block: "nearest" });
+    return middleOf(controlNamed(it));
+  }, name);
 
 test("a double tap on a row of the shelf leaves a free drawer shut, for a later tap", async () => {
   const phone = { width: 390, height: 664, hasTouch: true };
   await visit(phone);
-  for (const push of pushes.slice(1)) await press(push);
-  await choose("Another box");
-  await doubleTap(hands.finger, await middleOf("Apprentice box No. 1"));
+  await press(...wayIn);
+  await pressAndSettle("Another box");
+  await doubleTap(hands.finger, await aimAt("Apprentice box No. 1"));
   assert.equal(await textOf("dialog"), undefined);
   assert.equal(await textOf(".tally"), "10 steps · 0 knocks");
   await visit({ ...phone, lost: "" });
   assert.equal(await textOf(".tally"), "10 steps · 0 knocks");
 
-  await choose("Another box");
-  const row = await middleOf("Apprentice box No. 1");
+  await pressAndSettle("Another box");
+  const row = await aimAt("Apprentice box No. 1");
   await tap(hands.finger, row, await doubleTap(hands.finger, row) + 500);
   assert.equal(await textOf(".report"), "The drawer slides open.");
 });
@@ -77,24 +57,24 @@ test("a double tap on a row of the shelf leaves a free drawer shut, for a later 
 test("a double tap on Start over begins the new attempt with no knock", async () => {
   await visit({ width: 390, height: 844, hasTouch: true });
   await press("Push bar 6 down");
-  await choose("Another box", "Start this box over");
-  await doubleTap(hands.finger, await middleOf("Start over"));
+  await pressAndSettle("Another box", "Start this box over");
+  await doubleTap(hands.finger, await aimAt("Start over"));
   assert.equal(await textOf(".tally"), "0 steps · 0 knocks");
   assert.equal(await textOf(".latch-chalk"), undefined);
 });
 
 test("a key, a tap elsewhere and a double tap that's all on the box never wait", async () => {
   await visit({ width: 390, height: 664, hasTouch: true });
-  const [bar, otherBar] = [await middleOf("Push bar 6 down"), await middleOf("Push bar 1 up")];
-  await choose("Another box");
-  const time = await tap(hands.finger, await middleOf("Close"));
+  const [bar, otherBar] = [await aimAt("Push bar 6 down"), await aimAt("Push bar 1 up")];
+  await pressAndSettle("Another box");
+  const time = await tap(hands.finger, await aimAt("Close"));
   await tap(hands.finger, bar, time + 160);
   await doubleTap(hands.finger, otherBar);
   assert.equal(await textOf(".tally"), "3 steps · 0 knocks");
 
-  await choose("Another box");
-  await doubleTap(hands.finger, await middleOf("Close"));
-  await choose("Step back");
+  await pressAndSettle("Another box");
+  await doubleTap(hands.finger, await aimAt("Close"));
+  await pressAndSettle("Step back");
   await page.run(() => document.querySelector("main")
     .dispatchEvent(new KeyboardEvent("keydown", { key: "p", bubbles: true })));
   await page.run(() => drawn());
@@ -104,15 +84,15 @@ test("a key, a tap elsewhere and a double tap that's all on the box never wait",
 test("a double tap orders one box, even if the page is too busy to draw between its taps", async () => {
   for (const [name, hand] of Object.entries(hands)) {
     await visit({ width: 390, height: 664, hasTouch: name === "finger", motion: "no-preference" });
-    await choose("Another box");
-    const [at, time] = [await middleOf("New master box"), Date.now()];
+    await pressAndSettle("Another box");
+    const [at, time] = [await aimAt("New master box"), Date.now()];
     await Promise.all([
       page.run(() => { for (const until = Date.now() + 600; Date.now() < until;); }),
       hand.down(at, time), hand.up(at, time + 30), hand.down(at, time + 160), hand.up(at, time + 190),
     ]);
     await page.run(() => drawn());
     assert.equal(await textOf(".tally"), "0 steps · 0 knocks");
-    await choose("Another box");
+    await pressAndSettle("Another box");
     assert.equal(await page.run(() => document.querySelectorAll("dialog li").length), 2);
   }
 });
@@ -134,8 +114,9 @@ async function secondTapActs(hand, at) {
 }
 
 const closeDialogs = async () => {
-  if (await textOf("dialog.confirm")) await choose("Cancel");
-  if (await textOf("dialog")) await choose(await textOf(".cutaways") ? "Back to the box" : "Close");
+  if (await textOf("dialog.confirm")) await pressAndSettle("Cancel");
+  if (await textOf(".cutaways")) await pressAndSettle("Back to the box");
+  if (await textOf("dialog")) await pressAndSettle("Close");
 };
 
 // The presses that lead to each control that opens or closes a dialog, and then that control.
@@ -153,8 +134,8 @@ test("a second tap adds nothing to one that opens or closes a dialog, on any scr
   ]) {
     await visit({ width, height, hasTouch: hand === "finger" });
     for (const route of routes) {
-      await choose(...route.slice(0, -1));
-      if (await secondTapActs(hands[hand], await middleOf(route.at(-1)))) {
+      await pressAndSettle(...route.slice(0, -1));
+      if (await secondTapActs(hands[hand], await aimAt(route.at(-1)))) {
         wrong.push(`${width} by ${height}: ${route.at(-1)}`);
       }
 
@@ -171,7 +152,7 @@ test("neither tap reaches any kind of control behind a dialog, shut or open", as
   const wrong = [];
   for (const hand of Object.keys(hands)) {
     await visit({ hasTouch: hand === "finger" });
-    for (const push of pushes.slice(1)) await press(push);
+    await press(...wayIn);
     for (const isOpen of [false, true]) {
       if (isOpen) await press("Pull the drawer");
       const count = await page.run((all) => {
@@ -182,9 +163,10 @@ test("neither tap reaches any kind of control behind a dialog, shut or open", as
       }, controls);
 
       for (let i = 0; i < count; i++) {
-        await choose("How it works");
+        await pressAndSettle("How it works");
         const [at, name] = await page.run((it) => {
           document.querySelector("dialog").style.translate = "-200vw";
+          samples[it].scrollIntoView({ block: "nearest" });
           return [middleOf(samples[it]), samples[it].outerHTML.slice(0, 60)];
         }, i);
         const saved = await page.run(() => JSON.stringify(localStorage));

@@ -2,18 +2,13 @@
 // A bar goes where the hand took it, however the gesture ends. A .tests file has just one way to
 // let go of the mouse.
 import assert from "node:assert/strict";
-import { after, test } from "node:test";
-import { openSite } from "./chromium.mjs";
+import { test } from "node:test";
+import { middlesOf, page, press, textOf, wayIn } from "./looking.mjs";
 
-const page = await openSite(process.env.SITE);
 const { mouse } = page;
-after(page.close);
 
 // After these pushes the bar is at its middle stop, and is free to go either way.
-const pushesToFree = {
-  1: ["1 up"],
-  F: ["6 down", "1 up", "2 up", "E right", "1 up", "C right", "3 down", "3 down", "F left"],
-};
+const pushesToFree = { 1: ["Push bar 1 up"], F: wayIn.slice(0, -1) };
 
 const ends = [["1", "up", 0, -1], ["1", "down", 0, 1], ["F", "left", -1, 0], ["F", "right", 1, 0]];
 
@@ -49,19 +44,12 @@ const stopOf = (bar) =>
     return translate.split(" ").reduce((sum, length) => sum + parseInt(length) / 16, 0);
   }, bar);
 
-const middleOf = (label) =>
-  page.run((name) => {
-    const pad = document.querySelector(`[aria-label="${name}"] .pad`).getBoundingClientRect();
-    return { x: pad.x + pad.width / 2, y: pad.y + pad.height / 2 };
-  }, label);
-
 async function returnToMiddle(bar) {
   const stop = await stopOf(bar);
   if (stop === 0) return;
   const [, direction] = ends.find(([name, , dx, dy]) => name === bar && dx + dy === -stop);
   await page.run((name) => {
-    const end = document.querySelector(`[aria-label="${name}"]`);
-    end.dispatchEvent(new KeyboardEvent("keydown", { key: "Enter", bubbles: true }));
+    controlNamed(name).dispatchEvent(new KeyboardEvent("keydown", { key: "Enter", bubbles: true }));
     return drawn();
   }, `Push bar ${bar} ${direction}`);
 }
@@ -69,8 +57,8 @@ async function returnToMiddle(bar) {
 for (const [bar, direction, dx, dy] of ends) {
   test(`the end that pushes bar ${bar} ${direction} follows the hand`, async () => {
     await page.visit({ motion: "reduce" });
-    for (const push of pushesToFree[bar]) await page.press(`Push bar ${push}`);
-    const start = await middleOf(`Push bar ${bar} ${direction}`);
+    await press(...pushesToFree[bar]);
+    const [start] = await middlesOf(`[aria-label="Push bar ${bar} ${direction}"] .pad`);
     const place = (inward, sideways) => ({
       x: start.x + inward * dx + sideways * dy,
       y: start.y + inward * dy + sideways * dx,
@@ -98,11 +86,8 @@ for (const [bar, direction, dx, dy] of ends) {
 
 test("a mouse pulls the drawer only by its left button, and a pen only as it lifts", async () => {
   await page.visit({ motion: "reduce" });
-  const drawer = await page.run(() => {
-    const { x, y, width, height } = document.querySelector(".stringing").getBoundingClientRect();
-    return { x: x + width / 2, y: y + height / 2 };
-  });
-  const tally = () => page.run(() => drawn().then(() => document.querySelector(".tally").textContent));
+  const [drawer] = await middlesOf(".stringing");
+  const tally = () => page.run(() => drawn()).then(() => textOf(".tally"));
 
   for (const [button, held] of [["middle", 4], ["right", 2]]) {
     await mouse("Pressed", drawer, button, held);

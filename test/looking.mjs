@@ -4,7 +4,7 @@ import { after } from "node:test";
 import { openSite } from "./chromium.mjs";
 
 export const page = await openSite(process.env.SITE);
-export const { press } = page;
+export const { press, textOf } = page;
 after(page.close);
 
 export const bars = [..."ABCDEF123456"];
@@ -13,15 +13,17 @@ export const bars = [..."ABCDEF123456"];
 export const showAt = (time) =>
   page.run((ms) => document.getAnimations().forEach((it) => (it.currentTime = ms)), time);
 
+// Lets what each press starts come to rest before the next.
+export async function pressAndSettle(...names) {
+  for (const name of names) {
+    await press(name);
+    await showAt(2000);
+  }
+}
+
 // Where each of these is on the screen.
 export const middlesOf = (selector) =>
-  page.run((all) => [...document.querySelectorAll(all)].map((element) => {
-    const { x, y, width, height } = element.getBoundingClientRect();
-    return { x: x + width / 2, y: y + height / 2 };
-  }), selector);
-
-export const textOf = (selector) =>
-  page.run((it) => document.querySelector(it)?.textContent, selector);
+  page.run((all) => [...document.querySelectorAll(all)].map(middleOf), selector);
 
 export const boundsOf = (selector) =>
   page.run((all) => [...document.querySelectorAll(all)]
@@ -30,11 +32,20 @@ export const boundsOf = (selector) =>
 // From 0 for the same color, to 1 for black against white.
 export const contrast = (a, b) => Math.max(...a.map((level, i) => Math.abs(level - b[i]))) / 255;
 
-// One knock, and the ten steps that free the drawer.
-export const pushes = [
-  "F left", "6 down", "1 up", "2 up", "E right", "1 up", "C right", "3 down", "3 down", "F left",
-  "F left",
-].map((push) => `Push bar ${push}`);
+// The controls for pushes that are written as in "6 down, E right".
+export const pushesIn = (text) => text.split(", ").map((push) => `Push bar ${push}`);
+
+// The ten steps that free the first box's drawer, and a push that knocks before any of them.
+export const wayIn =
+  pushesIn("6 down, 1 up, 2 up, E right, 1 up, C right, 3 down, 3 down, F left, F left");
+export const knock = "Push bar F left";
+
+export async function openTheBox() {
+  await press(knock, ...wayIn);
+  await pressAndSettle("Pull the drawer");
+}
+
+export const boxAndReport = ".box, .pad, .front, .handle, .report, .advice, .notice";
 
 export const controls = ".pad, .front, .crossing, button, select, input";
 

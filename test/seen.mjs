@@ -4,8 +4,8 @@
 import assert from "node:assert/strict";
 import { test } from "node:test";
 import {
-  bars, contrast, controls, coveredControls, expectAll, middlesOf, offScreen, page, press, pushes,
-  showAt, showingOf,
+  bars, boundsOf, boxAndReport, contrast, controls, coveredControls, expectAll, knock, middlesOf,
+  offScreen, openTheBox, page, press, pressAndSettle, showAt, showingOf, textOf, wayIn,
 } from "./looking.mjs";
 
 // In the first box F holds the drawer, 3 holds F, and E holds 3.
@@ -85,22 +85,17 @@ test("with reduced motion the blocker is lit instead, and no other bar is", asyn
 test("a press lands on the control that's seen there, wherever the bars are", async () => {
   for (const size of [{ width: 1280, height: 800 }, { width: 390, height: 1600 }]) {
     await page.visit(size);
-    for (const push of pushes) {
-      await press(push);
-      await showAt(2000);
+    for (const push of [knock, ...wayIn]) {
+      await pressAndSettle(push);
       assert.deepEqual([...await coveredControls(), ...await offScreen(controls)], []);
     }
   }
 });
 
-const boxAndReport = ".box, .pad, .front, .report, .advice, .notice";
-
 test("a phone on its side shows the whole box and the report, and scrolls to the sheet", async () => {
   await page.visit({ width: 844, height: 390 });
-  await press("Pull the drawer");
-  await showAt(2000);
-  const report = await page.run(() => document.querySelector(".report").textContent);
-  assert.equal(report, "The drawer is held fast. Bar F trembles.");
+  await pressAndSettle("Pull the drawer");
+  assert.equal(await textOf(".report"), "The drawer is held fast. Bar F trembles.");
   assert.deepEqual(await offScreen(boxAndReport), []);
   assert.deepEqual(await coveredControls(), []);
 
@@ -110,12 +105,6 @@ test("a phone on its side shows the whole box and the report, and scrolls to the
     assert.deepEqual(await coveredControls(), []);
   }
 });
-
-async function openTheBox() {
-  for (const push of pushes) await press(push);
-  await press("Pull the drawer");
-  await showAt(2000);
-}
 
 // From the smallest phone to the largest, and some with the browser's bars taking part of the height.
 const phonesOnTheirSides = [
@@ -156,11 +145,7 @@ test("any phone on its side shows the box and all that's said of it, from first 
 test("five pins fit a phone either way up, and leave the box and the report showing", async () => {
   for (const [width, height] of [[320, 640], [568, 320], [667, 280], [844, 390]]) {
     await page.visit({ width, height });
-    for (const push of pushes.slice(1)) {
-      await press(push);
-      await page.run(() => document.querySelector(".places > button").click());
-    }
-
+    for (const push of wayIn) await press(push, "Pin this position");
     await showAt(2000);
     assert.equal((await middlesOf(".place")).length, 6);
     assert.deepEqual([...await offScreen(boxAndReport), ...await coveredControls()], []);
@@ -173,8 +158,7 @@ test("five pins fit a phone either way up, and leave the box and the report show
 test("a desktop has a large box beside the report, and an upright phone has it above", async () => {
   for (const [width, height] of [[1280, 800], [1280, 400], [1000, 600], [390, 844], [320, 480]]) {
     await page.visit({ width, height });
-    const [title, box, report] = await page.run(() =>
-      ["h1", ".box", ".report"].map((it) => document.querySelector(it).getBoundingClientRect().toJSON()));
+    const [title, box, report] = await boundsOf("h1, .box, .report");
     const isKept = width > height
       ? box.right < report.left && box.width >= 384
       : title.bottom < box.top && box.bottom < report.top;

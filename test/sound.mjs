@@ -1,15 +1,9 @@
 #!/usr/bin/env node
 // A .tests file can't listen to the browser's Web Audio, or make it refuse.
 import assert from "node:assert/strict";
-import { after, test } from "node:test";
+import { test } from "node:test";
 import { isDeepStrictEqual } from "node:util";
-import { openSite } from "./chromium.mjs";
-
-const page = await openSite(process.env.SITE);
-const { press } = page;
-after(page.close);
-
-const tally = () => page.run(() => document.querySelector(".tally").textContent);
+import { knock, page, press, pushesIn, textOf, wayIn } from "./looking.mjs";
 
 // This runs in the page. `hear` gives the pitch of each tone that has been played since it was last
 // called, if it's wired to the speaker.
@@ -41,15 +35,17 @@ const notes = {
   A: 196, B: 220, C: 262, D: 294, E: 330, F: 392, 1: 440, 2: 523, 3: 587, 4: 659, 5: 784, 6: 880,
 };
 
+const [firstSlide, ...laterSlides] = wayIn.map((push) => [push, push.match(/bar (.)/)[1]]);
+
 // It has every kind of outcome, each with the bars whose notes it rings: the one that trembles or
 // slides, none for a bar that's at its end, and a run of five as the drawer opens.
 const game = [
   ["Pull the drawer", "F"],
-  ...[
-    ["F left", "3"], ["6 down", "6"], ["6 down", ""], ["5 up", "D"], ["1 up", "1"], ["2 up", "2"],
-    ["E right", "E"], ["1 up", "1"], ["C right", "C"], ["3 down", "3"], ["3 down", "3"],
-    ["F left", "F"], ["F left", "F"],
-  ].map(([push, bars]) => [`Push bar ${push}`, bars]),
+  [knock, "3"],
+  firstSlide,
+  ["Push bar 6 down", ""],
+  ["Push bar 5 up", "D"],
+  ...laterSlides,
   ["Pull the drawer", "23456"],
 ];
 
@@ -67,8 +63,8 @@ test("with sound on, every push and pull sounds, and rings the right bar's note"
 test("each step of a walk rings its bar's note", async () => {
   await page.visit();
   await page.run(listen);
-  for (const push of ["6 down", "2 up", "E right"]) await pitchesOf(`Push bar ${push}`);
-  await page.run(() => document.querySelector(".place").click());
+  for (const push of pushesIn("6 down, 2 up, E right")) await pitchesOf(push);
+  await press("Start");
   await page.runUntil(".places .here");
   const pitches = await page.run(() => hear());
   const rung = pitches.filter((pitch) => Object.values(notes).includes(pitch));
@@ -99,10 +95,10 @@ test("the game plays and saves if the browser refuses to make an AudioContext", 
     };
   });
 
-  for (const push of ["6 down", "1 up"]) await press(`Push bar ${push}`);
-  assert.equal(await tally(), "2 steps · 0 knocks");
+  await press(...pushesIn("6 down, 1 up"));
+  assert.equal(await textOf(".tally"), "2 steps · 0 knocks");
   await page.visit({ lost: "" });
-  assert.equal(await tally(), "2 steps · 0 knocks");
+  assert.equal(await textOf(".tally"), "2 steps · 0 knocks");
 });
 
 // This runs in the page. It notes which parts of Web Audio are used, and has one of them fail.

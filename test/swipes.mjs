@@ -4,7 +4,7 @@
 import assert from "node:assert/strict";
 import { test } from "node:test";
 import { setTimeout as sleep } from "node:timers/promises";
-import { middlesOf, page, press, pushes, textOf } from "./looking.mjs";
+import { middlesOf, page, press, textOf, wayIn } from "./looking.mjs";
 
 const phone = { width: 390, height: 664, hasTouch: true, motion: "reduce" };
 
@@ -45,11 +45,12 @@ test("a swipe up from the drawer scrolls, and a tap or a tug pulls it once", asy
 
   await stroke(drawer);
   assert.equal(await textOf(".tally"), "0 steps · 1 knock");
-  await press("Push bar 6 down");
+  const [firstStep, ...laterSteps] = wayIn;
+  await press(firstStep);
   await stroke(drawer, [0, 60]);
   assert.equal(await textOf(".tally"), "1 step · 2 knocks");
 
-  for (const push of pushes.slice(2)) await press(push);
+  await press(...laterSteps);
   await stroke(drawer, [0, -200]);
   assert.equal(await textOf(".tally"), "10 steps · 2 knocks");
 });

@@ -2,23 +2,18 @@
 // Two windows that save at the same instant can lose a move. The tabs of a .tests file take turns,
 // so it can't happen there.
 import assert from "node:assert/strict";
-import { after, test } from "node:test";
+import { test } from "node:test";
 import { setTimeout as sleep } from "node:timers/promises";
-import { openSite } from "./chromium.mjs";
+import { page as site } from "./looking.mjs";
 
-const site = await openSite(process.env.SITE);
-after(site.close);
 const [first, second] = [await site.openWindow(), await site.openWindow()];
 
-const textOf = (page, selector) =>
-  page.run((it) => document.querySelector(it)?.textContent, selector);
-
 async function waitFor(page, selector, pattern) {
-  for (let tries = 0; tries < 600 && !pattern.test(await textOf(page, selector)); tries++) {
+  for (let tries = 0; tries < 600 && !pattern.test(await page.textOf(selector)); tries++) {
     await sleep(50);
   }
 
-  assert.match(await textOf(page, selector), pattern);
+  assert.match(await page.textOf(selector), pattern);
 }
 
 async function visit(page, code) {
@@ -26,17 +21,11 @@ async function visit(page, code) {
   await waitFor(page, ".tally", /step/);
 }
 
-const click = (page, selector) =>
-  page.run((it) => {
-    document.querySelector(it).dispatchEvent(new PointerEvent("click", { bubbles: true }));
-  }, selector);
-
-const push = (page, move) => click(page, `[aria-label="Push bar ${move}"]`);
-
 async function followHints(page, count) {
   for (let step = 0; step < count; step++) {
-    await click(page, "button:has(+ .tally)");
-    await push(page, (await textOf(page, ".report")).match(/^Try pushing bar (.*)\.$/)[1]);
+    await page.press("Hint");
+    const [, move] = (await page.textOf(".report")).match(/^Try pushing bar (.*)\.$/);
+    await page.press(`Push bar ${move}`);
   }
 }
 
@@ -47,35 +36,34 @@ test("a walk in one window loses no move in another, and none of its own", async
   await visit(first, "master-16");
   await visit(second, "apprentice-1");
   await followHints(first, 34);
-  assert.equal(await textOf(first, ".place"), "Start 34 steps away");
-  await click(first, ".place");
+  assert.equal(await first.textOf(".place"), "Start 34 steps away");
+  await first.press("Start");
   await leave(first);
   for (let turn = 0; turn < 20; turn++) {
     await sleep(turn ? 290 : 50);
-    await push(second, turn % 2 ? "6 up" : "6 down");
+    await second.press(turn % 2 ? "Push bar 6 up" : "Push bar 6 down");
   }
 
-  assert.equal(await textOf(second, ".tally"), "20 steps · 0 knocks");
+  assert.equal(await second.textOf(".tally"), "20 steps · 0 knocks");
   await sleep(100);
-  await click(first, ".place");
+  await first.press("Start");
   await waitFor(first, ".report", /^Back at the start\.$/);
   for (const [page, code, tally] of [
     [first, "master-16", "68 steps · 0 knocks"], [second, "apprentice-1", "20 steps · 0 knocks"],
   ]) {
-    assert.equal(await textOf(page, ".tally"), tally);
+    assert.equal(await page.textOf(".tally"), tally);
     await visit(page, code);
-    assert.equal(await textOf(page, ".tally"), tally);
+    assert.equal(await page.textOf(".tally"), tally);
   }
 });
 
 test("a window that has been left saves nothing more, but a move of the focus isn't leaving", async () => {
   await visit(first, "apprentice-2");
   await followHints(first, 10);
-  await first.run(() => {
-    document.querySelector(".place").focus();
-    document.querySelector(".place").click();
-    document.querySelector(".front").focus();
-  });
+  const focus = (name) => first.run((it) => controlNamed(it).focus(), name);
+  await focus("Start");
+  await first.press("Start");
+  await focus("Pull the drawer");
   await waitFor(first, ".tally", /^1[2-9] steps/);
   await leave(first);
   const saved = () => first.run(() => ({ ...localStorage }));

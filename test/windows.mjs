@@ -3,10 +3,9 @@
 import assert from "node:assert/strict";
 import { test } from "node:test";
 import {
-  boundsOf, coveredControls, offScreen, page, press, pushes, showAt, textOf,
+  boundsOf, boxAndReport, coveredControls, offScreen, openTheBox, page, press, pressAndSettle,
+  showAt, textOf,
 } from "./looking.mjs";
-
-const boxAndReport = ".box, .pad, .front, .handle, .report, .advice";
 
 const scrollsSideways = () =>
   page.run(() => document.documentElement.scrollWidth > document.documentElement.clientWidth);
@@ -14,8 +13,7 @@ const scrollsSideways = () =>
 test("a small window shows the box and the report, and scrolls to the sheet", async () => {
   for (const [width, height] of [[853, 533], [800, 600], [683, 650], [720, 790], [500, 500]]) {
     await page.visit({ width, height });
-    await press("Pull the drawer");
-    await showAt(2000);
+    await pressAndSettle("Pull the drawer");
     assert.equal(await textOf(".report"), "The drawer is held fast. Bar F trembles.");
     assert.deepEqual([...await offScreen(boxAndReport), ...await coveredControls()], []);
     assert.equal(await scrollsSideways(), false);
@@ -51,7 +49,7 @@ test("every size of window shows them, with the longest advice and once the box 
     await lookAtEverySize("shut", hasTouch);
     await page.run(() => (document.querySelector(".advice").style.letterSpacing = "1px"));
     await lookAtEverySize("in a wider font", hasTouch);
-    for (const control of [...pushes, "Pull the drawer"]) await press(control);
+    await openTheBox();
     await lookAtEverySize("open", hasTouch);
   }
 
