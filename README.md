@@ -84,8 +84,8 @@ Where the proofs stop:
 These are only tested:
 
 - That a box gets made, has its grade's depth, teeth and latches, and is the one that it has always been. The tests try 100 boxes of each grade, and slow/every_box.sh tries all 299,997.
-- That just the blocker is seen to tremble, or is lit if motion is reduced; that the wood is solid until it's seen to clear; that a replay's step ends before the next, and its slider doesn't glide; that no control covers another; and that the box and the report fit on ten sizes of phone on its side. test/seen.mjs measures these in Chromium, on the first box.
-- That the box and the report fit in 81 sizes of window from 500 by 500 up, with a mouse or a touch screen (test/windows.mjs).
+- That just the blocker is seen to tremble, or is lit if motion is reduced; that the wood is solid until it's seen to clear; that a replay's step ends before the next, and its slider doesn't glide; that no control covers another; and that the box and the report fit on ten sizes of phone on its side. test/seen.mjs and test/layout.mjs measure these in Chromium, on the first box.
+- That the box and the report fit in 81 sizes of window from 500 by 500 up, with a mouse or a touch screen (test/layout.mjs).
 - That the page draws, saves and replays the game that was played. bench.tests plays nine games beside a plain model, two of them with pins and walks.
 - That each bar's end shows its own forecast and gives it to a screen reader, what the two switches do to chalk, and the order of the list of places. test/chalk.mjs measures that the marks are at least 11 px wide on a phone of 667 by 375, and clear of the lid.
 - That the drawer shows its letters and marks and gives them to a screen reader, that a tap on one is an ordinary pull, and what the switches, a reload, Start over and opening do to them (drawer.tests). test/chalk.mjs measures that three are at least 11 px in size on five phones, and clear of the handle.

@@ -45,8 +45,6 @@ export async function openTheBox() {
   await pressAndSettle("Pull the drawer");
 }
 
-export const boxAndReport = ".box, .pad, .front, .handle, .report, .advice, .notice";
-
 export const controls = ".pad, .front, .crossing, button, select, input";
 
 // Goes over the face of every control, and lists those where a press would land on something else.

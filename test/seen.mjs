@@ -1,11 +1,10 @@
 #!/usr/bin/env node
-// Tests what a player sees. A step in a .tests file finishes every CSS animation, and can't read an
-// SVG's colors, so those tests can only tell that a class is set.
+// Tests what a player sees the bars and the wood do. A step in a .tests file finishes every CSS
+// animation, and can't read an SVG's colors, so those tests can only tell that a class is set.
 import assert from "node:assert/strict";
 import { test } from "node:test";
 import {
-  bars, boundsOf, boxAndReport, contrast, controls, coveredControls, expectAll, knock, middlesOf,
-  offScreen, openTheBox, page, press, pressAndSettle, showAt, showingOf, textOf, wayIn,
+  bars, contrast, expectAll, middlesOf, openTheBox, page, press, showAt, showingOf,
 } from "./looking.mjs";
 
 // In the first box F holds the drawer, 3 holds F, and E holds 3.
@@ -79,90 +78,6 @@ test("with reduced motion the blocker is lit instead, and no other bar is", asyn
     assert.deepEqual(await middlesOf(".box .bar .wood"), places);
     await showAt(300);
     assert.deepEqual(changedBars(atRest, await lookAtEnds()), [blocker]);
-  }
-});
-
-test("a press lands on the control that's seen there, wherever the bars are", async () => {
-  for (const size of [{ width: 1280, height: 800 }, { width: 390, height: 1600 }]) {
-    await page.visit(size);
-    for (const push of [knock, ...wayIn]) {
-      await pressAndSettle(push);
-      assert.deepEqual([...await coveredControls(), ...await offScreen(controls)], []);
-    }
-  }
-});
-
-test("a phone on its side shows the whole box and the report, and scrolls to the sheet", async () => {
-  await page.visit({ width: 844, height: 390 });
-  await pressAndSettle("Pull the drawer");
-  assert.equal(await textOf(".report"), "The drawer is held fast. Bar F trembles.");
-  assert.deepEqual(await offScreen(boxAndReport), []);
-  assert.deepEqual(await coveredControls(), []);
-
-  for (const part of [".plan", ".close-up"]) {
-    await page.run((it) => document.querySelector(it).scrollIntoView({ block: "center" }), part);
-    assert.deepEqual(await offScreen(part), []);
-    assert.deepEqual(await coveredControls(), []);
-  }
-});
-
-// From the smallest phone to the largest, and some with the browser's bars taking part of the height.
-const phonesOnTheirSides = [
-  [568, 320], [667, 375], [667, 280], [740, 360], [844, 390], [844, 290], [854, 480], [932, 430],
-  [956, 440], [960, 340],
-];
-
-test("any phone on its side shows the box and all that's said of it, from first to last", async () => {
-  const wrong = [];
-  for (const [width, height] of phonesOnTheirSides) {
-    async function look(when) {
-      await showAt(2000);
-      const isWide = await page.run(() => document.documentElement.scrollWidth > innerWidth);
-      const faults = [...await offScreen(boxAndReport), ...await coveredControls()];
-      if (isWide || faults.length) wrong.push(`${width} by ${height}, ${when}: ${faults[0]}`);
-    }
-
-    await page.visit({ width, height });
-    await look("at first");
-
-    // This is the longest advice, and both notices come with it.
-    await press("Push bar A left");
-    await page.run(() => {
-      const key = Object.keys(localStorage).find((it) => /"deeds"/.test(localStorage[it]));
-      localStorage[key] = localStorage[key].slice(0, -1);
-    });
-    await page.visit({ width, height, lost: "indexeddb", query: "?box=oak" });
-    assert.equal((await middlesOf(".notice")).length, 2);
-    await look("with notices");
-
-    await openTheBox();
-    await look("once open");
-  }
-
-  assert.deepEqual(wrong, []);
-});
-
-test("five pins fit a phone either way up, and leave the box and the report showing", async () => {
-  for (const [width, height] of [[320, 640], [568, 320], [667, 280], [844, 390]]) {
-    await page.visit({ width, height });
-    for (const push of wayIn) await press(push, "Pin this position");
-    await showAt(2000);
-    assert.equal((await middlesOf(".place")).length, 6);
-    assert.deepEqual([...await offScreen(boxAndReport), ...await coveredControls()], []);
-    const overflowing = await page.run(() => [...document.querySelectorAll("html, .places li")]
-      .filter((it) => it.scrollWidth > it.clientWidth).length);
-    assert.equal(overflowing, 0);
-  }
-});
-
-test("a desktop has a large box beside the report, and an upright phone has it above", async () => {
-  for (const [width, height] of [[1280, 800], [1280, 400], [1000, 600], [390, 844], [320, 480]]) {
-    await page.visit({ width, height });
-    const [title, box, report] = await boundsOf("h1, .box, .report");
-    const isKept = width > height
-      ? box.right < report.left && box.width >= 384
-      : title.bottom < box.top && box.bottom < report.top;
-    assert.ok(isKept, `${width} by ${height}`);
   }
 });
 

@@ -1,5 +1,5 @@
 /* app.css fits the box below the masthead by --masthead-height, so whatever adds to that height
-   belongs in this sum. test/windows.mjs measures it. If it changes, see the last rule in report.css. */
+   belongs in this sum. test/layout.mjs measures it. If it changes, see the last rule in report.css. */
 :global(:root) {
   --least-title-size: 1.6rem; /* its size wherever it's above the box */
   --title-leading: 1.15;

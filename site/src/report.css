@@ -6,7 +6,7 @@ p { margin: 0 }
 .report { font-size: 1.25rem; line-height: 1.35 }
 .advice, .tally { color: var(--faded) }
 
-/* app.css fits the box above the report by these two measures, which test/windows.mjs checks. */
+/* app.css fits the box above the report by these two measures, which test/layout.mjs checks. */
 @media (width <= 70rem) {
   :global(:root) {
     --report-line: 1.42rem; /* 1.05rem of type on a line of 1.35, rounded up */
