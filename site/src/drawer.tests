@@ -1,6 +1,6 @@
 // The chalk on the drawer's front.
 import test_tabs { BrowserTab, css, wait }
-import ./player { drawer_chalk, open_quietly, play, report, tally }
+import ./player { drawer_chalk, open_quietly, open_with, play, report, tally }
 
 with test_tabs
 
@@ -92,9 +92,7 @@ const old_save = `{"works":[{"design":{"grade":"journeyman","number":62},`
   + `"guesses":[],"hints_taken":0,"is_opened":false,"pins":[]}]}`
 
 test "a game that was saved before the drawer had chalk gets its letters" {
-  tab = open_quietly("/")
-  tab.store(:unsent, "shelf", old_save)
-  tab.visit("/?box=journeyman-62")
+  tab = open_with(old_save, address: "/?box=journeyman-62")
   expect tab.count(css(".notice")) == 0
   expect drawer_chalk(tab) == "F sure" and tally(tab) == "2 steps · 1 knock"
 }

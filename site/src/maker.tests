@@ -1,17 +1,14 @@
 import ./inspection { blueprint, fingerprint, is_up_to_grade }
 
-fn check_box(design: Design) {
-  puzzle = build(design)
-  expect puzzle.lock.holder(puzzle.start()) is not none
-  expect puzzle.opening().size == design.grade.steps
-  expect solver.shortest_way(puzzle.lock, puzzle.start())?.size == design.grade.steps
-  expect Set.of(puzzle.lock.teeth.map(tooth => tooth.crossing)).size == design.grade.teeth
-  expect puzzle.lock.latches.size == design.grade.latches
-}
-
 test "a box starts locked, and is as hard as its grade says" {
   set_time_limit(120s)
-  check_box(Design { grade: each(Grade.all), number: each(1, 2, 3, 500, last_number) })
+  grade = each(Grade.all)
+  puzzle = build(Design { grade, number: each(1, 2, 3, 500, last_number) })
+  expect is_up_to_grade(puzzle, grade)
+
+  // That doesn't look for a shortcut, or for a second latch on one bar.
+  expect solver.shortest_way(puzzle.lock, puzzle.start())?.size == grade.steps
+  expect puzzle.lock.latches.size == grade.latches
 }
 
 test "a design always gives the same box, and the next number gives another" {

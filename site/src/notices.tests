@@ -1,5 +1,5 @@
 import test_tabs { BrowserTab, TabStorageArea, css, wait }
-import ./player { open_quietly, tally, title }
+import ./player { open_quietly, open_with, tally, title }
 
 with test_tabs
 
@@ -14,16 +14,9 @@ const damaged_shelf = `{"works":[{"design":{"grade":"apprentice","number":1},`
 
 fn notices(tab: BrowserTab) -> List<Text> { tab.texts(css(".notice")) }
 
-fn open_with(area: TabStorageArea, shelf: Str, address: Str = "/") -> BrowserTab {
-  tab = open_quietly("/")
-  tab.store(area, "shelf", shelf)
-  tab.visit(address)
-  tab
-}
-
 test "a damaged entry is reported, and the others are kept" {
   area = each(TabStorageArea.unsent, TabStorageArea.local)
-  tab = open_with(area, damaged_shelf)
+  tab = open_with(damaged_shelf, area: area)
   wait(1m)
   expect tally(tab) == "2 steps · 0 knocks" and notices(tab) == [lost_work]
   expect tab.stored(area, "shelf") == damaged_shelf
@@ -39,7 +32,7 @@ test "a damaged entry is reported, and the others are kept" {
 
 test "a shelf that can't be read at all is reported, and gives a fresh box" {
   area = each(TabStorageArea.unsent, TabStorageArea.local)
-  tab = open_with(area, "sawdust")
+  tab = open_with("sawdust", area: area)
   expect title(tab) == "Apprentice box No. 1" and tally(tab) == "0 steps · 0 knocks"
   expect notices(tab) == [lost_work] and tab.stored(area, "shelf") == "sawdust"
 
@@ -50,7 +43,7 @@ test "a shelf that can't be read at all is reported, and gives a fresh box" {
 
 test "the notice stays through all but a push, a pull or a change of box" {
   set_time_limit(120s)
-  tab = open_with(:unsent, damaged_shelf)
+  tab = open_with(damaged_shelf)
   for control in [
     "Hint",
     "Top left: blank",
@@ -83,7 +76,8 @@ test "damage that's done while the page is open is reported before it's written 
 }
 
 test "the notice goes even if nothing can be saved" {
-  tab = open_with(each(TabStorageArea.unsent, TabStorageArea.local), each(damaged_shelf, "sawdust"))
+  area = each(TabStorageArea.unsent, TabStorageArea.local)
+  tab = open_with(each(damaged_shelf, "sawdust"), area: area)
   tab.set_storage_full(true)
   for control in ["Pull the drawer", "Push bar F left"] {
     tab.click(control)
@@ -93,7 +87,7 @@ test "the notice goes even if nothing can be saved" {
 
 test "a damaged text is set aside when it's written over" {
   (text, key) = each((damaged_shelf, "shelf.replaced"), ("sawdust", "shelf.unread"))
-  tab = open_with(:unsent, text)
+  tab = open_with(text)
   tab.click("Pull the drawer")
   expect tab.stored(:unsent, key) == text
 }
@@ -118,7 +112,7 @@ test "any link gives either the box that it names, or the latest one and a notic
   set_time_limit(120s)
   grade = each("apprentice", "Apprentice", "")
   number = each("-2", "-0", "-2x", "")
-  tab = open_with(:unsent, damaged_shelf, address: "/?box={grade}{number}")
+  tab = open_with(damaged_shelf, address: "/?box={grade}{number}")
   if grade == "apprentice" and number == "-2" {
     expect title(tab) == "Apprentice box No. 2" and notices(tab) == [lost_work]
   } else {

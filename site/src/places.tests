@@ -1,5 +1,5 @@
 import test_tabs { BrowserTab, css, wait }
-import ./player { open_quietly, places, play, tally }
+import ./player { miss_a_save, open_quietly, open_with, places, play, tally }
 
 with test_tabs
 
@@ -83,12 +83,7 @@ test "a tab that missed a pin doesn't write over it" {
   tab = open_quietly("/")
   pin_after_each(tab, "6 down")
   play(tab, "1 up")
-  one_pin = tab.stored(:unsent, "shelf")
-  tab.click(pin_here)
-  play(tab, "2 up")
-  two_pins = tab.stored(:unsent, "shelf")
-  tab.store(:unsent, "shelf", one_pin)
-  tab.store(:unsent, "shelf", two_pins, is_heard: false)
+  miss_a_save(tab, [pin_here, "Push bar 2 up"])
 
   (control, left) = each(
     (pin_here, "Pin I 2 steps away, Pin II 1 step away, Pin III here"),
@@ -107,9 +102,7 @@ const old_save = `{"works":[{"design":{"grade":"apprentice","number":1},`
 
 test "an old save has no pins, and a saved pin that's out of reach is all that's left out" {
   set_time_limit(120s)
-  tab = open_quietly("/")
-  tab.store(:unsent, "shelf", old_save)
-  tab.reload()
+  tab = open_with(old_save)
   expect places(tab) == ["Start 2 steps away"] and tab.count(css(".notice")) == 0
   tab.click(pin_here)
   pin_after_each(tab, "2 up")

@@ -1,5 +1,5 @@
 // Steps and readings that the page tests share.
-import test_tabs { BrowserTab, css, open_blank_tab }
+import test_tabs { BrowserTab, TabStorageArea, css, open_blank_tab }
 import ./bars { Move }
 import ./maker { Design }
 import ./puzzle { Puzzle }
@@ -12,6 +12,26 @@ pub fn open_quietly(address: Str) -> BrowserTab {
   tab.store(:local, "preferences", `{"has_sound":false}`)
   tab.visit(address)
   tab
+}
+
+// Opens the page with this text as its saved shelf.
+pub fn open_with(shelf: Str, address: Str = "/", area: TabStorageArea = :unsent) -> BrowserTab {
+  tab = open_quietly("/")
+  tab.store(area, "shelf", shelf)
+  tab.visit(address)
+  tab
+}
+
+// A tab that's frozen, or in the back/forward cache, doesn't hear what another one saves. This
+// leaves the tab as if another had pressed these controls then. It presses them itself to get their
+// save, goes back to the shelf from before, and has the newer one stored without its hearing.
+pub fn miss_a_save(tab: BrowserTab, controls: [Str], is_in_workshop: Bool = false) {
+  older = tab.stored(:unsent, "shelf")
+  for control in controls { tab.click(control) }
+  newer = tab.stored(:unsent, "shelf")
+  tab.store(:unsent, "shelf", older)
+  if is_in_workshop { tab.click("Another box") }
+  tab.store(:unsent, "shelf", newer, is_heard: false)
 }
 
 pub fn first_puzzle() -> Puzzle { maker.build(Design { grade: :apprentice, number: 1 }) }

@@ -3,7 +3,7 @@ import test_tabs { BrowserTab, TabStorageArea, css, open_tab, wait }
 import ./attempt { Deed }
 import ./bars { Move }
 import ./maker
-import ./player { open_quietly, open_the_box, report, tally, title }
+import ./player { miss_a_save, open_quietly, open_the_box, open_with, report, tally, title }
 import ./shelf { Guess, Shelf, Work }
 
 with test_tabs
@@ -150,17 +150,11 @@ test "a link gives the very box that its design names" {
   expect tab.texts(css("dd")) == ["{design.grade.steps}", "{design.grade.steps}", "0", "0"]
 }
 
-// A tab that's frozen, or in the back/forward cache, doesn't hear what another one saves. This one
-// still shows its one step, though a second has been saved since.
+// It still shows its one step, though a second has been saved since.
 fn tab_that_missed_a_step(is_in_workshop: Bool = false) -> BrowserTab {
   tab = open_quietly("/")
   tab.click("Push bar 6 down")
-  one_step = tab.stored(:unsent, "shelf")
-  tab.click("Push bar 1 up")
-  two_steps = tab.stored(:unsent, "shelf")
-  tab.store(:unsent, "shelf", one_step)
-  if is_in_workshop { tab.click("Another box") }
-  tab.store(:unsent, "shelf", two_steps, is_heard: false)
+  miss_a_save(tab, ["Push bar 1 up"], is_in_workshop: is_in_workshop)
   expect tally(tab) == "1 step · 0 knocks"
   tab
 }
@@ -216,9 +210,7 @@ fn apprentice(number: Int) -> Work {
 fn tab_with_full_shelf(work_on: fn(Int) -> Work) -> BrowserTab {
   steps: List<Deed> = [:push(Move { bar: 11, way: :forth }), :push(Move { bar: 6, way: :back })]
   works = List.filled_by(39, i => work_on(i + 2)) + [Work { ..apprentice(1), deeds: steps }]
-  tab = open_quietly("/")
-  tab.store(:unsent, "shelf", json.encode(Shelf { works }))
-  tab.visit("/")
+  tab = open_with(json.encode(Shelf { works }))
   expect title(tab) == "Apprentice box No. 2"
   tab
 }
@@ -279,10 +271,7 @@ fn tab_on_a_linked_box(untouched: Int? = none, code: Str = "master-7") -> Browse
     Work { ..apprentice(i + 1), deeds: if untouched == i + 1 { [] } else { [:pull] } }
   })
 
-  tab = open_quietly("/")
-  tab.store(:unsent, "shelf", json.encode(Shelf { works }))
-  tab.visit("/?box={code}")
-  tab
+  open_with(json.encode(Shelf { works }), address: "/?box={code}")
 }
 
 fn rows(tab: BrowserTab) -> List<Text> { tab.texts(css("dialog li")) }
