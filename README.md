@@ -77,7 +77,7 @@ Where the proofs stop:
 
 - The proofs cover the rules' answers, and not what's on the screen. It's only tested that the page passes on each tap and key, gives the rules the right box, history and switches, and shows what they answer. The proofs in app.stet and bench.stet also rely on Stet's experimental model of a page.
 - That a save keeps another tab's work is only tested. The proof would accept an old reading of the shelf, such as one from the start of a walk. It's also only tested that no part of the page saves as it appears, and that nothing but Start over blanks a box.
-- That every save but an order's goes by the rule for a box that hasn't been ordered is only tested (workshop.tests). Nor does that proof cover a shelf of more than 40, which the page never writes.
+- That every save but an order's goes by the rule for a box that hasn't been ordered is only tested (full_shelf.tests). Nor does that proof cover a shelf of more than 40, which the page never writes.
 - No proof says that making a box, or a search, finishes without an error.
 - The proofs and the code share some definitions, so a mistake in one of those could get past both. They include when a tooth has room, when a square is a notch or wood, and when a latch is released (lock.stet), which square a tooth is in (bars.stet), and which knocks the chalk goes by (`Outcome.knock` in attempt.stet). These are only tested.
 

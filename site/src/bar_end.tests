@@ -1,23 +1,7 @@
-import test_tabs { BrowserTab, open_blank_tab, wait }
-import ./player { drawn_stops, open_quietly, report }
+import test_tabs { BrowserTab, wait }
+import ./player { body, drawn_stops, middle_of, open_quietly, report, touch_tab }
 
 with test_tabs
-
-// The middle of a control, measured in the page, since the control itself is about to move.
-fn middle_of(tab: BrowserTab, control: Str) -> (F64, F64) {
-  place = tab.bounding_box(control)
-  (place.x + place.width / 2.0, place.y + place.height / 2.0)
-}
-
-fn body() -> Text { test_tabs.css("body") }
-
-fn touch_tab() -> BrowserTab {
-  tab = open_blank_tab()
-  tab.add_touch_screen()
-  tab.visit("/")
-  tab.tap("Sound")
-  tab
-}
 
 fn drag_down(tab: BrowserTab, control: Str, distances: [F64]) {
   (x, y) = middle_of(tab, control)
@@ -69,25 +53,6 @@ test "an interrupted touch lets go of the bar" {
   expect drawn_stops(tab) == "221012010221"
 }
 
-test "the drawer can be tugged with a finger" {
-  set_time_limit(120s)
-  tab = touch_tab()
-  (x, y) = middle_of(tab, "Pull the drawer")
-  tab.finger_down(body(), x, y)
-  tab.finger_move(body(), x, y + 40.0)
-  tab.finger_up()
-  expect report(tab) == "The drawer is held fast. Bar F trembles."
-}
-
-test "a finger on the drawer's chalk pulls it, though the chalk goes as the drawer opens" {
-  set_time_limit(120s)
-  tab = touch_tab()
-  tab.tap("Pull the drawer")
-  for move in player.first_puzzle().opening() { player.push(tab, move) }
-  tab.tap(test_tabs.css(".front .chalk"))
-  expect report(tab) == "The drawer slides open."
-}
-
 test "the arrow keys move a bar along its own length only" {
   set_time_limit(120s)
   tab = open_quietly("/")
@@ -95,16 +60,6 @@ test "the arrow keys move a bar along its own length only" {
   expect drawn_stops(tab) == "221012010221"
   tab.press("enter")
   expect drawn_stops(tab) == "221012110221"
-}
-
-// Bar 4 of the first box starts as far down as it goes.
-test "a press on the drawer pulls it, even just below a bar" {
-  set_time_limit(120s)
-  tab = open_quietly("/")
-  tab.point_at(test_tabs.css(".box"), 20.0, 378.0)
-  tab.pointer_down()
-  tab.pointer_up()
-  expect report(tab) == "The drawer is held fast. Bar F trembles."
 }
 
 test "a pull that's too short for a step doesn't push the bar the other way" {

@@ -1,10 +1,41 @@
-// The chalk on the drawer's front.
+// Pulling the drawer by hand, and the chalk on its front.
 import test_tabs { BrowserTab, css, wait }
-import ./player { drawer_chalk, open_quietly, open_with, play, report, tally }
+import ./player {
+  body, drawer_chalk, middle_of, open_quietly, open_with, play, report, tally, touch_tab,
+}
 
 with test_tabs
 
 const pull = "Pull the drawer"
+
+test "the drawer can be tugged with a finger" {
+  set_time_limit(120s)
+  tab = touch_tab()
+  (x, y) = middle_of(tab, pull)
+  tab.finger_down(body(), x, y)
+  tab.finger_move(body(), x, y + 40.0)
+  tab.finger_up()
+  expect report(tab) == "The drawer is held fast. Bar F trembles."
+}
+
+test "a finger on the drawer's chalk pulls it, though the chalk goes as the drawer opens" {
+  set_time_limit(120s)
+  tab = touch_tab()
+  tab.tap(pull)
+  for move in player.first_puzzle().opening() { player.push(tab, move) }
+  tab.tap(css(".front .chalk"))
+  expect report(tab) == "The drawer slides open."
+}
+
+// Bar 4 of the first box starts as far down as it goes.
+test "a press on the drawer pulls it, even just below a bar" {
+  set_time_limit(120s)
+  tab = open_quietly("/")
+  tab.point_at(css(".box"), 20.0, 378.0)
+  tab.pointer_down()
+  tab.pointer_up()
+  expect report(tab) == "The drawer is held fast. Bar F trembles."
+}
 
 test "a bar gets its letter by trembling at a pull, and not at a push" {
   tab = open_quietly("/")

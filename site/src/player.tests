@@ -22,6 +22,22 @@ pub fn open_with(shelf: Str, address: Str = "/", area: TabStorageArea = :unsent)
   tab
 }
 
+// The first box has a step, a knock and a pencil mark.
+pub fn begun_tab() -> BrowserTab {
+  tab = open_quietly("/")
+  for control in ["Push bar 6 down", "Push bar F left", "Top left: blank"] { tab.click(control) }
+  tab
+}
+
+pub fn is_as_begun(tab: BrowserTab) -> Bool {
+  tally(tab) == "1 step · 1 knock" and tab.is_visible("Top left: notch, suspected")
+}
+
+pub fn in_workshop(tab: BrowserTab, control: Str) {
+  tab.click("Another box")
+  tab.click(control)
+}
+
 // A tab that's frozen, or in the back/forward cache, doesn't hear what another one saves. This
 // leaves the tab as if another had pressed these controls then. It presses them itself to get their
 // save, goes back to the shelf from before, and has the newer one stored without its hearing.
@@ -91,4 +107,20 @@ pub fn drawer_chalk(tab: BrowserTab) -> Text {
   }
 
   chalked.join(", ")
+}
+
+// The middle of a control, measured in the page, since the control itself is about to move.
+pub fn middle_of(tab: BrowserTab, control: Str) -> (F64, F64) {
+  place = tab.bounding_box(control)
+  (place.x + place.width / 2.0, place.y + place.height / 2.0)
+}
+
+pub fn body() -> Text { css("body") }
+
+pub fn touch_tab() -> BrowserTab {
+  tab = open_blank_tab()
+  tab.add_touch_screen()
+  tab.visit("/")
+  tab.tap("Sound")
+  tab
 }
