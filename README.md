@@ -118,6 +118,6 @@ The shelf is in the storage area `:unsent`. One that an earlier version left in 
 
 A pin is saved as its number and twelve stops, and any whole numbers can be read there, so a pin that makes no sense is all that's lost. Anything else in their place is damage to the box's entry.
 
-A link or a saved game holds only a box's grade and number. So a change to maker.stet's choices changes everyone's boxes, and a saved game's pushes would then land on another lock. maker.tests pins three boxes in full and 300 by a fingerprint. Run slow/every_box.sh after a change to the maker, the puzzle or the solver.
+A link or a saved game holds only a box's grade and number. So a change to maker.stet's choices changes everyone's boxes, and a saved game's pushes would then land on another lock. maker.tests records three boxes in full and 300 by a fingerprint. Run slow/every_box.sh after a change to the maker, the puzzle or the solver.
 
 The page uses Stet's look, icons, dialog, shortcuts and tooltips. It leaves out three parts that might seem to fit. extra/undo restores an old value, where a step back here is a real move that the replay shows. widgets/tabs needs a panel for each choice, and the two replays share one box. widgets/toasts would take away a report that the player is still thinking about, or a notice before its time.

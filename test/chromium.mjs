@@ -205,12 +205,12 @@ export async function openSite(folder) {
   // The red, green and blue that the screen has at each point.
   async function colorsAt(points) {
     const { data } = await tell("Page.captureScreenshot", { optimizeForSpeed: true });
-    return run(async (png, places) => {
+    return run(async (png, pixels) => {
       const bytes = Uint8Array.from(atob(png), (letter) => letter.charCodeAt(0));
       const picture = await createImageBitmap(new Blob([bytes]));
       const canvas = new OffscreenCanvas(picture.width, picture.height).getContext("2d");
       canvas.drawImage(picture, 0, 0);
-      return places.map(({ x, y }) => [...canvas.getImageData(x, y, 1, 1).data.slice(0, 3)]);
+      return pixels.map(({ x, y }) => [...canvas.getImageData(x, y, 1, 1).data.slice(0, 3)]);
     }, data, points);
   }
 

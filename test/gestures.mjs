@@ -59,7 +59,7 @@ for (const [bar, direction, dx, dy] of ends) {
     await page.visit({ motion: "reduce" });
     await press(...pushesToFree[bar]);
     const [start] = await middlesOf(`[aria-label="Push bar ${bar} ${direction}"] .pad`);
-    const place = (inward, sideways) => ({
+    const handAt = (inward, sideways) => ({
       x: start.x + inward * dx + sideways * dy,
       y: start.y + inward * dy + sideways * dx,
     });
@@ -69,8 +69,8 @@ for (const [bar, direction, dx, dy] of ends) {
       for (const [ending, letGo] of Object.entries(endings)) {
         assert.equal(await stopOf(bar), 0);
         await mouse("Pressed", start, "left", 1);
-        if (inward || sideways) await mouse("Moved", place(inward, sideways), "left", 1);
-        await letGo(place(inward, sideways), place(-18, 0));
+        if (inward || sideways) await mouse("Moved", handAt(inward, sideways), "left", 1);
+        await letGo(handAt(inward, sideways), handAt(-18, 0));
         await page.run(() => drawn());
 
         const made = (await stopOf(bar)) * (dx + dy);

@@ -10,7 +10,7 @@ import {
 // In the first box F holds the drawer, 3 holds F, and E holds 3.
 const refusals = [["Pull the drawer", "F"], ["Push bar F left", "3"], ["Push bar 3 down", "E"]];
 
-// Turns the measures of layout.stet into places on the screen.
+// Turns the measures of layout.stet into points on the screen.
 const onScreen = (points) =>
   page.run((all) => all.map((point) => {
     const matrix = document.querySelector(".whole").getScreenCTM();
@@ -71,11 +71,11 @@ test("the blocker is seen to tremble, no other bar is, and then it's still", asy
 
 test("with reduced motion the blocker is lit instead, and no other bar is", async () => {
   await page.visit({ motion: "reduce" });
-  const [atRest, places] = [await lookAtEnds(), await middlesOf(".box .bar .wood")];
+  const [atRest, barMiddles] = [await lookAtEnds(), await middlesOf(".box .bar .wood")];
   for (const [control, blocker] of refusals) {
     await press(control);
     await showAt(20);
-    assert.deepEqual(await middlesOf(".box .bar .wood"), places);
+    assert.deepEqual(await middlesOf(".box .bar .wood"), barMiddles);
     await showAt(300);
     assert.deepEqual(changedBars(atRest, await lookAtEnds()), [blocker]);
   }
@@ -101,19 +101,19 @@ test("the wood is solid while the box is shut, and is seen through once it's ope
   expectAll(await showingOf(".channel", await underTheLid()), (share) => share > 0.3);
   expectAll(await showingOf(".wood", await underTheLid()), (share) => share > 0.15);
 
-  const pins = await middlesOf(".pin");
-  assert.equal(pins.length, 12);
-  expectAll(await showingOf(".pin", pins), (share) => share > 0.7);
-  expectAll(await showingOf(".cut, .pin", await middlesOf(".cut")), (share) => share > 0.7);
+  const teethAndPegs = await middlesOf(".brass");
+  assert.equal(teethAndPegs.length, 12);
+  expectAll(await showingOf(".brass", teethAndPegs), (share) => share > 0.7);
+  expectAll(await showingOf(".cut, .brass", await middlesOf(".cut")), (share) => share > 0.7);
 });
 
 test("in the replay the blocker is seen to tremble, and no bar glides through another", async () => {
-  const places = () => middlesOf(".box .bar .wood");
+  const barMiddles = () => middlesOf(".box .bar .wood");
   async function expectSettledBy(time) {
     await showAt(time);
-    const then = await places();
+    const then = await barMiddles();
     await showAt(2000);
-    assert.deepEqual(then, await places());
+    assert.deepEqual(then, await barMiddles());
   }
 
   await page.visit();
@@ -128,7 +128,7 @@ test("in the replay the blocker is seen to tremble, and no bar glides through an
   await expectSettledBy(180);
 
   // The slider makes a jump, even just after a step. A glide would take bars through each other.
-  const before = await places();
+  const before = await barMiddles();
   await page.run(() => {
     const slider = document.querySelector("[aria-label=Replay]");
     slider.value = 10;
@@ -136,5 +136,5 @@ test("in the replay the blocker is seen to tremble, and no bar glides through an
     return drawn();
   });
   await expectSettledBy(0);
-  assert.notDeepEqual(await places(), before);
+  assert.notDeepEqual(await barMiddles(), before);
 });

@@ -40,7 +40,7 @@ pub view BarEnd(move: Move) {
 
   live along = -move.way.sign * (bar_reach - 26)
   live track = layout.track(move.bar)
-  live place = if is_lettered(move.bar) { "{@along} {@track}" } else { "{@track} {@along}" }
+  live translation = if is_lettered(move.bar) { "{@along} {@track}" } else { "{@track} {@along}" }
   live forecast = chalk.on_bar_end(move)
 
   // The point that's this far toward the lid.
@@ -97,7 +97,7 @@ pub view BarEnd(move: Move) {
     class="bar-end"
     class.chalked={chalk.is_shown}
     class.hinted={bench.hint?.first() == move}
-    transform="translate({@place})"
+    transform="translate({@translation})"
     role="button"
     aria-label="Push bar {bars.name(move.bar)} {words.direction(move)}"
     aria-describedby={@forecast.map(chalk.id_in_key)}

@@ -58,7 +58,7 @@ pub fn Crossing.name(self) -> Text { "{name(@lettered)}{name(@numbered)}" }
 
 pub fn Crossing.has(self, bar: Bar) -> Bool { bar == @lettered or bar == @numbered }
 
-// One of the nine places on a numbered bar where a crossing's tooth could stand. The column is the
+// One of the nine spots on a numbered bar where a crossing's tooth could stand. The column is the
 // lettered bar's stop, and the row is the numbered bar's.
 pub data Square { crossing: Crossing, column: Stop, row: Stop }
 

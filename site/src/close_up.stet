@@ -16,7 +16,7 @@ view SquareButton(square: Square, scene: Scene) {
   <button
     class="plain"
     class.knocked={scene.knock() == square}
-    aria-label="{words.place(square)}: {@stroke.map(words.meaning) else "blank"}"
+    aria-label="{words.square_name(square)}: {@stroke.map(words.meaning) else "blank"}"
     aria-current={
       if square.crossing.square_at(scene.pose) == square { "location" } else { "false" }
     }

@@ -88,8 +88,8 @@ view Front() {
     }
     if not @chalked.is_empty() {
       <g id="drawer-chalk" role="img" aria-label={@chalked.join(", ")}>
-        for place, (bar, mark) in chalk.on_drawer key bar {
-          <LatchChalk place={place} bar={bar} mark={mark}/>
+        for index, (bar, mark) in chalk.on_drawer key bar {
+          <LatchChalk index={index} bar={bar} mark={mark}/>
         }
       </g>
     }
@@ -98,8 +98,8 @@ view Front() {
 
 // A letter shares a patch of slate with its mark. Two fit on the left of the handle, and the third
 // goes on its right.
-view LatchChalk(place: Int, bar: Bar, mark: Forecast) {
-  live left = -210 + 74 * place + (if place < 2 { 0 } else { 130 })
+view LatchChalk(index: Int, bar: Bar, mark: Forecast) {
+  live left = -210 + 74 * index + (if index < 2 { 0 } else { 130 })
 
   <g class="latch-chalk" transform="translate({@left} 40)">
     <rect class="slate" y="-18" width="68" height="36" rx="6"/>

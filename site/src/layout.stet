@@ -31,7 +31,7 @@ pub fn middle(crossing: Crossing) -> Point {
 
 // The middle of a square, with its bar at the middle stop. The rows count upward, since sliding a
 // numbered bar down brings a higher square over the tooth.
-pub fn place(square: Square) -> Point {
+pub fn middle_of_square(square: Square) -> Point {
   Point {
     x: middle(square.crossing).x + (square.column - 1) * step,
     y: middle(square.crossing).y - (square.row - 1) * step,
@@ -40,7 +40,7 @@ pub fn place(square: Square) -> Point {
 
 // Once both bars have slid, a tooth is over the very square that the rules say it's in.
 pub proof fn a_tooth_meets_its_square(crossing: Crossing, pose: Pose) {
-  spec square = place(crossing.square_at(pose))
+  spec square = middle_of_square(crossing.square_at(pose))
   claim middle(crossing).x + offset(crossing.lettered, pose).x == square.x
   claim middle(crossing).y == square.y + offset(crossing.numbered, pose).y
 }

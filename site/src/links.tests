@@ -24,7 +24,7 @@ test "a linked box is saved only once the player acts, and isn't lost by leaving
   expect tab.texts(css("dialog li span")) == ["Apprentice box No. 1", "Journeyman box No. 12"]
 }
 
-// The pinned boxes are made by native code, and the page makes its own in JavaScript.
+// The boxes in maker.tests are made by native code, and the page makes its own in JavaScript.
 test "a link gives the very box that its design names" {
   set_time_limit(120s)
   design = maker.Design { grade: each(maker.Grade.all), number: maker.last_number }

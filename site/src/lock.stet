@@ -13,7 +13,7 @@ fn Tooth.is_stopped_at(self, square: Square) -> Bool {
   @crossing == square.crossing and not @notches[square.column][square.row]
 }
 
-// A pin under a lettered bar, which hooks the drawer until the bar is pushed fully one way.
+// A peg under a lettered bar, which hooks the drawer until the bar is pushed fully one way.
 pub data Latch { bar: Lettered, release: Way }
 
 pub fn Latch.is_released(self, pose: Pose) -> Bool { pose[@bar] == 1 + @release.sign }

@@ -8,12 +8,12 @@ import ./shapes { At, Panel }
 view Notches(tooth: Tooth) {
   for i, square in tooth.crossing.squares() key i {
     if tooth.notches[square.column][square.row] {
-      <At point={layout.place(square)}><Panel class="cut" reach={step / 2}/></At>
+      <At point={layout.middle_of_square(square)}><Panel class="cut" reach={step / 2}/></At>
     }
   }
 }
 
-// The hook is part of the drawer. The bar's pin stands in front of it at all but the last stop.
+// The hook is part of the drawer. The bar's peg stands in front of it at all but the last stop.
 view LatchView(latch: Latch, scene: Scene) {
   live side = latch.release.sign
   live y = layout.track(latch.bar)
@@ -25,7 +25,7 @@ view LatchView(latch: Latch, scene: Scene) {
     />
   </g>
   <Carried bar={latch.bar} scene={scene}>
-    <At point={Point { x: @side * (grid_reach + 24), y: @y }}><circle class="pin" r="6"/></At>
+    <At point={Point { x: @side * (grid_reach + 24), y: @y }}><circle class="brass" r="6"/></At>
   </Carried>
 }
 
@@ -40,7 +40,7 @@ pub view Mechanism(lock: Lock, scene: Scene) {
       <g data-tooth={tooth.crossing.name()}>
         <Carried bar={tooth.crossing.numbered} scene={scene}><Notches tooth={tooth}/></Carried>
         <Carried bar={tooth.crossing.lettered} scene={scene}>
-          <At point={layout.middle(tooth.crossing)}><circle class="pin" r="5"/></At>
+          <At point={layout.middle(tooth.crossing)}><circle class="brass" r="5"/></At>
         </Carried>
       </g>
     }

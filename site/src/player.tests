@@ -67,11 +67,11 @@ pub fn drawn_stops(tab: BrowserTab) -> Text {
   var stops = ""
   for bar in 0..bars.bar_count {
     target = css(".box [data-bar='{bars.name(bar)}']:has(.bar-end)")
-    style = tab.attribute(target, "style") else panic("a bar has no place")
+    style = tab.attribute(target, "style") else panic("a bar has no style")
     for stop, distance in [-16, 0, 16] {
       // The browser leaves out a y of 0.
-      place = if bar < 6 or distance == 0 { "{distance}px" } else { "0px {distance}px" }
-      if style == "translate: {place};" { stops.add("{stop}") }
+      offset = if bar < 6 or distance == 0 { "{distance}px" } else { "0px {distance}px" }
+      if style == "translate: {offset};" { stops.add("{stop}") }
     }
   }
 
@@ -111,8 +111,8 @@ pub fn drawer_chalk(tab: BrowserTab) -> Text {
 
 // The middle of a control, measured in the page, since the control itself is about to move.
 pub fn middle_of(tab: BrowserTab, control: Str) -> (F64, F64) {
-  place = tab.bounding_box(control)
-  (place.x + place.width / 2.0, place.y + place.height / 2.0)
+  bounds = tab.bounding_box(control)
+  (bounds.x + bounds.width / 2.0, bounds.y + bounds.height / 2.0)
 }
 
 pub fn body() -> Text { css("body") }

@@ -12,11 +12,11 @@ pub type Puzzle { pub readonly lock: Lock, poses: List<Pose>, pub readonly closi
   // A bar that no closing move has touched has been cut no room to move.
   claim every bar: Bar {
     @closing.any(move => move.bar == bar)
-      or every tooth in @lock.teeth { is_pinned(tooth, bar, @poses[@closing.size][bar]) }
+      or every tooth in @lock.teeth { is_trapped(tooth, bar, @poses[@closing.size][bar]) }
   }
 
 // If the tooth is at one of the bar's crossings, it only has room with the bar at this stop.
-spec fn is_pinned(tooth: Tooth, bar: Bar, stop: Stop) -> Bool {
+spec fn is_trapped(tooth: Tooth, bar: Bar, stop: Stop) -> Bool {
   every pose: Pose {
     if tooth.crossing.has(bar) and tooth.has_room(pose) { pose[bar] == stop }
   }
@@ -107,7 +107,7 @@ pub spec fn Puzzle.some_run_moves(self, bar: Bar) -> Bool {
   any pushes: List<Move> { slides(@lock, @start(), pushes, bar) }
 }
 
-// The wood is only cut where the maker's way goes, so a tooth pins any bar that it doesn't use.
+// The wood is only cut where the maker's way goes, so a tooth traps any bar that it doesn't use.
 pub fn Puzzle.can_ever_move(self, bar: Bar) -> Bool {
   claim result == @some_run_moves(bar)
 
@@ -118,7 +118,7 @@ pub fn Puzzle.can_ever_move(self, bar: Bar) -> Bool {
 
   if @lock.teeth.any(tooth => tooth.crossing.has(bar)) {
     prove every pushes: List<Move> { not slides(@lock, @start(), pushes, bar) } by {
-      a_pinned_bar_never_slides(@lock, @start(), pushes, bar)
+      a_trapped_bar_never_slides(@lock, @start(), pushes, bar)
     }
 
     return false
@@ -139,12 +139,15 @@ proof fn a_way_in_slides_its_bars(lock: Lock, pose: Pose, way: [Move], bar: Bar)
   }
 }
 
-proof fn a_pinned_bar_never_slides(lock: Lock, pose: Pose, pushes: [Move], bar: Bar) {
-  require any tooth in lock.teeth { tooth.crossing.has(bar) and is_pinned(tooth, bar, pose[bar]) }
+proof fn a_trapped_bar_never_slides(lock: Lock, pose: Pose, pushes: [Move], bar: Bar) {
+  require any tooth in lock.teeth {
+    tooth.crossing.has(bar) and is_trapped(tooth, bar, pose[bar])
+  }
+
   claim not slides(lock, pose, pushes, bar)
 
   if pushes.first() is some(move) {
     spec next = if lock.push(pose, move) is :slides(to) { to } else { pose }
-    a_pinned_bar_never_slides(lock, next, pushes[1..], bar)
+    a_trapped_bar_never_slides(lock, next, pushes[1..], bar)
   }
 }

@@ -53,18 +53,18 @@ test "the maker's way can be played, paused and taken up again" {
 test "the clear box shows every tooth, and its real notches" {
   tab = opened_tab()
   wait(3s)
-  expect tab.count(css("[data-tooth] .pin")) == 11
+  expect tab.count(css("[data-tooth] .brass")) == 11
   expect tab.count(css("[data-tooth=F3] .cut")) == 5
-  for place in ["-53 169", "-37 169", "-21 169", "-21 185", "-21 201"] {
-    expect tab.count(css("[data-bar='3'] [transform='translate({place})'] > .cut")) == 1
+  for point in ["-53 169", "-37 169", "-21 169", "-21 185", "-21 201"] {
+    expect tab.count(css("[data-bar='3'] [transform='translate({point})'] > .cut")) == 1
   }
 }
 
-test "teeth and latch pins ride on their lettered bars" {
+test "teeth and latch pegs ride on their lettered bars" {
   tab = opened_tab()
   wait(3s)
-  expect tab.count(css("[data-bar=F] [transform='translate(-37 185)'] > .pin")) == 1
-  expect tab.count(css("[data-bar=F] [transform='translate(-246 185)'] > .pin")) == 1
+  expect tab.count(css("[data-bar=F] [transform='translate(-37 185)'] > .brass")) == 1
+  expect tab.count(css("[data-bar=F] [transform='translate(-246 185)'] > .brass")) == 1
 }
 
 test "a second opening replays the player's own attempt, whichever reel was left on" {
@@ -90,7 +90,7 @@ test "the replay waits for a player who looks at another tab" {
   expect tab.value("Replay") == "2"
 }
 
-fn place_in_replay(tab: BrowserTab) -> Int {
+fn position_in_replay(tab: BrowserTab) -> Int {
   tab.value("Replay").to_int() else panic("a slider holds a number")
 }
 
@@ -103,7 +103,7 @@ test "a replay only steps on from a scene that has been seen, whatever the playe
   tab.click("Your attempt")
   var rng = random.new(each(1..=4)), age = 0ms, is_seen = true, steps = 0
   for _ in 0..12 {
-    before_turn = place_in_replay(tab)
+    before_turn = position_in_replay(tab)
     turn = rng.below(6)
     is_hidden = turn < 2
     match turn {
@@ -114,16 +114,16 @@ test "a replay only steps on from a scene that has been seen, whatever the playe
       else => tab.type("Replay", "{rng.below(12)}")
     }
 
-    var place = place_in_replay(tab)
-    if place != before_turn { (age, is_seen) = (0ms, true) }
+    var last = position_in_replay(tab)
+    if last != before_turn { (age, is_seen) = (0ms, true) }
     for _ in 0..rng.below(40) {
       wait(tick)
-      now = place_in_replay(tab)
-      if now == place {
+      now = position_in_replay(tab)
+      if now == last {
         (age, is_seen) = (age + tick, is_seen or not is_hidden)
       } else {
-        expect now == place + 1 and is_seen and age >= 150ms
-        (place, age, is_seen, steps) = (now, 0ms, not is_hidden, steps + 1)
+        expect now == last + 1 and is_seen and age >= 150ms
+        (last, age, is_seen, steps) = (now, 0ms, not is_hidden, steps + 1)
       }
     }
 
@@ -144,7 +144,7 @@ test "a reel's first scene has its full time, whenever the reel is chosen" {
       wait(1500ms + Duration.from_ms(delay))
       tab.click(reel.title)
       wait(650ms)
-      expect place_in_replay(tab) == 0
+      expect position_in_replay(tab) == 0
     }
   }
 }

@@ -8,9 +8,9 @@ fn squares(tab: BrowserTab) -> List<Text> {
   labels.filter(label => not label.ends_with("blank"))
 }
 
-// Whether the plan has this kind of mark at a place on a bar's strip.
-fn has_mark(tab: BrowserTab, bar: Str, place: Str, kind: Str) -> Bool {
-  tab.count(css(".plan [data-bar='{bar}'] [transform='translate({place})'] > {kind}")) == 1
+// Whether the plan has this kind of mark at a point on a bar's strip.
+fn has_mark(tab: BrowserTab, bar: Str, point: Str, kind: Str) -> Bool {
+  tab.count(css(".plan [data-bar='{bar}'] [transform='translate({point})'] > {kind}")) == 1
 }
 
 test "the sheet starts blank, and a knock inks the wood and the notch beside it" {
@@ -80,9 +80,9 @@ test "the tooth is drawn in the square that it's in, on the plan and in the clos
     (".plan .suspected", ".plan .notch", ".plan .wood"),
     (".close-up circle", ".close-up .notch", ".close-up .wood"),
   ] {
-    place = tab.bounding_box(css(tooth))
-    expect place.overlaps(tab.bounding_box(css(notch)))
-    expect not place.overlaps(tab.bounding_box(css(wood)))
+    bounds = tab.bounding_box(css(tooth))
+    expect bounds.overlaps(tab.bounding_box(css(notch)))
+    expect not bounds.overlaps(tab.bounding_box(css(wood)))
   }
 }
 

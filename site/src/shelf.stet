@@ -29,7 +29,7 @@ fn SavedPin.pose(self) -> Pose? {
   pose
 }
 
-// This has the player's deeds and not the bars' places. They go through the rules again when the
+// This has the player's deeds and not the bars' stops. They go through the rules again when the
 // box is taken down, so no saved text can put one bar inside another.
 pub data Work {
   key design: Design,
@@ -191,7 +191,7 @@ pub fn Shelf.work_on(self, design: Design) -> Work {
   @works.first_where(work => work.design == design) else Work { design }
 }
 
-// The place of the box that would go to make room for a new one, if the shelf is full.
+// The index of the box that would go to make room for a new one, if the shelf is full.
 pub fn Shelf.next_to_go(self) -> Int? {
   // It has the least to lose, and of those that have as little, it was touched longest ago.
   claim (result is none) == (@works.size < 40)

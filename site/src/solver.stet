@@ -154,7 +154,7 @@ pub fn shortest_ways(lock: Lock, start: Pose, goals: [Goal]) -> List<List<Move>?
       }
 
       if ways[tried] is not none or not goal.is_met(lock, pose) { continue }
-      proof a_walk_leads_on(lock, start, visits[at].way, [], goal)
+      proof a_way_leads_on(lock, start, visits[at].way, [], goal)
       prove every other: List<Move> {
         if leads_to(lock, start, other, goal) { visits[at].way.size <= other.size }
       } by {

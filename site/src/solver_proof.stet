@@ -46,19 +46,19 @@ proof fn slide_is_push(lock: Lock, packed: Packed, move: Move, teeth: [Tooth]) {
 
 // Each visit's way really leads to it.
 
-spec fn walk(lock: Lock, start: Pose, way: [Move]) -> Pose? {
+spec fn end_of_way(lock: Lock, start: Pose, way: [Move]) -> Pose? {
   move = way.last() else return start
-  :slides(next) = lock.push(try walk(lock, start, way[..way.size - 1]), move) else return none
+  :slides(next) = lock.push(try end_of_way(lock, start, way[..way.size - 1]), move) else return none
   next
 }
 
-proof fn a_walk_leads_on(lock: Lock, start: Pose, way: [Move], rest: [Move], goal: Goal) {
-  claim if walk(lock, start, way) is some(pose) and leads_to(lock, pose, rest, goal) {
+proof fn a_way_leads_on(lock: Lock, start: Pose, way: [Move], rest: [Move], goal: Goal) {
+  claim if end_of_way(lock, start, way) is some(pose) and leads_to(lock, pose, rest, goal) {
     leads_to(lock, start, way + rest, goal)
   }
 
   if way.last() is some(move) {
-    a_walk_leads_on(lock, start, way[..way.size - 1], [move] + rest, goal)
+    a_way_leads_on(lock, start, way[..way.size - 1], [move] + rest, goal)
   }
 }
 
@@ -72,7 +72,7 @@ proof fn opening_is_freeing(lock: Lock, pose: Pose, way: [Move]) {
 
 spec fn are_true(lock: Lock, start: Pose, visits: [Visit]) -> Bool {
   every visit in visits {
-    is_sound(lock, visit.pose) and walk(lock, start, visit.way) == unpacked(visit.pose)
+    is_sound(lock, visit.pose) and end_of_way(lock, start, visit.way) == unpacked(visit.pose)
   }
 }
 

@@ -32,13 +32,13 @@ view Strip(bar: Bar, knock: Square?) {
     </At>
   }
   for square, stroke in bench.strokes if square.crossing.numbered == bar {
-    <At point={layout.place(square)}><StrokeView stroke={stroke}/></At>
+    <At point={layout.middle_of_square(square)}><StrokeView stroke={stroke}/></At>
   }
   for i, square in bench.crossed_out if square.crossing.numbered == bar key i {
-    <At point={layout.place(square)}><path class="mistake" d="M-7-7L7 7M7-7L-7 7"/></At>
+    <At point={layout.middle_of_square(square)}><path class="mistake" d="M-7-7L7 7M7-7L-7 7"/></At>
   }
   if knock is some(square) and square.crossing.numbered == bar {
-    <At point={layout.place(square)}><Panel class="knocked" reach={9} rx="2"/></At>
+    <At point={layout.middle_of_square(square)}><Panel class="knocked" reach={9} rx="2"/></At>
   }
 }
 
