@@ -205,8 +205,8 @@ pub spec fn undoing(history: [Entry]) -> [Move] {
   if entry.outcome is :slid(move) { [move.reversed()] + earlier } else { earlier }
 }
 
-// Whatever the player has done, they can undo it and go in by the maker's way. So there's always a
-// way for a hint to find.
+// The worst that could happen to a player is a box that they've jammed for good. But whatever they
+// have done, they can undo it and go in by the maker's way, so a hint always has a way to find.
 pub proof fn no_attempt_jams_the_box(puzzle: Puzzle, attempt: Attempt, count: Size) {
   require attempt.is_at(puzzle) and count <= attempt.history.size
 

@@ -74,6 +74,7 @@ pub fn Lock.holder(self, pose: Pose) -> Bar? {
   hooked.bar
 }
 
+// This is for one move in any lock. `no_attempt_jams_the_box` covers a whole attempt at a real box.
 pub proof fn every_move_can_be_reversed(lock: Lock, pose: Pose, move: Move) {
   claim if lock.fits(pose) and lock.push(pose, move) is :slides(next) {
     lock.push(next, move.reversed()) == :slides(pose)

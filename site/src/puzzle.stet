@@ -90,12 +90,6 @@ pub fn Puzzle.opening(self) -> List<Move> {
   moves
 }
 
-// The worst that could happen to a player is a box that they've jammed for good.
-pub proof fn no_push_jams_the_box(lock: Lock, pose: Pose, way: [Move], move: Move) {
-  require lock.fits(pose) and opens(lock, pose, way)
-  claim if lock.push(pose, move) is :slides(next) { opens(lock, next, [move.reversed()] + way) }
-}
-
 // One of these pushes slides the bar, if they're made in turn. The others may be refused.
 spec fn slides(lock: Lock, pose: Pose, pushes: [Move], bar: Bar) -> Bool {
   move = pushes.first() else return false

@@ -29,7 +29,9 @@ pub fn describe(outcome: Outcome) -> Text {
 const row_names: [Str; 3] = ["Bottom", "Middle", "Top"]
 const column_names: [Str; 3] = ["left", "center", "right"]
 
-pub fn square_name(square: Square) -> Text { "{row_names[square.row]} {column_names[square.column]}" }
+pub fn square_name(square: Square) -> Text {
+  "{row_names[square.row]} {column_names[square.column]}"
+}
 
 pub fn meaning(stroke: Stroke) -> Text {
   "{stroke.mark.name}, {if stroke.medium == :ink { "felt" } else { "suspected" }}"
