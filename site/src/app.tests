@@ -3,6 +3,28 @@ import ./player { drawn_stops, first_puzzle, open_quietly, push, report }
 
 with test_tabs
 
+test "the example in README.md runs as shown" {
+  set_time_limit(120s)
+  tab = open_tab("/")
+  for (keys, answer) in [
+    ("p", "The drawer is held fast. Bar F trembles."),
+    ("f left", "Bar F won't go left. Bar 3 trembles."),
+    ("3 down", "Bar 3 won't go down. Bar E trembles."),
+    ("e right", "Bar E won't go right. Bar 6 trembles."),
+    ("6 down", "Bar 6 slides down."),
+    ("1 up 2 up e right", "Bar E slides right."),
+    ("1 up c right 3 down down", "Bar 3 slides down."),
+    ("f left left", "Bar F slides left."),
+    ("p", "The drawer slides open."),
+  ] {
+    for key in keys.words() { tab.press(key) }
+    expect report(tab) == answer
+  }
+
+  expect tab.is_visible("Inside is a carved wren, and a note.")
+  expect tab.texts(css("dd")) == ["10", "10", "4", "0"]
+}
+
 test "the maker's way frees the drawer, and no part of it does" {
   set_time_limit(120s)
   tab = open_tab("/")
