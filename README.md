@@ -6,7 +6,7 @@ This is a wooden puzzle box in a web page, for people who love mechanical puzzle
 
 With Node 22.15 or later, run `stet run --watch`, and go to http://127.0.0.1:8080. A first visit starts with Apprentice box No. 1.
 
-Bars A to F slide left and right, and bars 1 to 6 up and down, each between three stops. To push one, tap the end that you'd press on a real box, or type its name and then an arrow. To pull the drawer, tap it or type P. Follow the trembling until you find a bar that moves.
+Bars A to F slide left and right, and bars 1 to 6 up and down. Each has three stops. To push one, tap the end that you'd press on a real box, or type its name and then an arrow. To pull the drawer, tap it or type P. Follow the trembling until you find a bar that moves.
 
 | Press | The page then says |
 |-|-|
@@ -143,9 +143,9 @@ If the saved shelf is damaged, every entry that can be read is kept, in order, a
 
 ### Small screens
 
-Any window that's at least 500 px each way shows the whole box, the report and its advice without scrolling. A small, wide one is laid out like a phone on its side, and in any other that's short of room the box shrinks. On such a phone, the whole box shows beside the report, and stays put as you scroll to the sheet.
+Any window that's at least 500 px each way shows the whole box, the report and its advice without scrolling. A small, wide one is laid out like a phone on its side, and in any other that's short of room the box shrinks. On a phone on its side, the whole box shows beside the report, and stays put as you scroll to the sheet.
 
-With the first box, test/layout.mjs measures that on ten sizes of phone, and 81 of window with mouse or touch, and checks that no control covers another. test/chalk.mjs measures that the bars' chalk is at least 11 px wide and clear of the lid on a phone of 667 by 375, and that three letters on the drawer are at least 11 px and clear of the handle on five phones.
+With the first box, test/layout.mjs measures ten sizes of phone on its side and 81 sizes of window with a mouse or a touch screen. It also checks that no control covers another. test/chalk.mjs measures that the bars' chalk is at least 11 px wide and clear of the lid on a phone of 667 by 375, and that three letters on the drawer are at least 11 px and clear of the handle on five phones.
 
 ### Sound
 
